@@ -1,0 +1,123 @@
+// The trial fitting. It judges only a pipe's shape, and knows nothing of how a job is meant to be
+// done, so it tries the pipe every way round, as a person would.
+import extra/space
+import ./bender { End }
+import ./pipe { Pipe }
+import ./shape { Point, Pose, Shape }
+import ./wall { Obstacle, Side, Wall }
+
+// A connector takes a pipe that ends within this many inches of it, and this many degrees of
+// square.
+pub const max_gap = 0.5
+pub const max_skew = 5.0
+
+pub const spins_per_degree = 4
+pub const spin_count = 360 * spins_per_degree
+pub type Spin = Int where 0 <= it < spin_count
+
+// One way to hold a pipe to the wall: with an end in one box, and spun in its connector.
+pub data Seating { end: End, side: Side, spin: Spin }
+
+// What carries a shape's points onto the wall.
+pub fn placement(wall: Wall, bent: Shape, seating: Seating) -> Pose {
+  spin = shape.turned(shape.x_axis, F64(seating.spin) / F64(spins_per_degree))
+  seated = wall.boxes_from(seating.side).0.exit().times(spin)
+  match seating.end {
+    :red => seated
+    :far => seated.times(bent.far_end.times(shape.turned(shape.y_axis, 180.0)).inverse())
+  }
+}
+
+// Where the loose end is, how far that is from the other knockout, and how far it's out of square.
+pub data Arrival { at: Point, gap: Point, skew: F64 }
+
+pub fn arrival(wall: Wall, bent: Shape, seating: Seating) -> Arrival {
+  loose_end = match seating.end {
+    :red => bent.far_end
+    :far => shape.turned(shape.y_axis, 180.0)
+  }
+
+  end = placement(wall, bent, seating).times(loose_end)
+  target = wall.boxes_from(seating.side).1.exit()
+  skew = space.angle_between(shape.heading(end), -shape.heading(target)).to_degrees()
+
+  // Without the rounding, a bend that's out by exactly the limit would pass or fail by chance.
+  Arrival { at: end.at, gap: end.at - target.at, skew: (skew * 1000.0).round() / 1000.0 }
+}
+
+pub fn Arrival.reaches(self) -> Bool { @gap.length() <= max_gap and @skew <= max_skew }
+
+// How far from its red end the pipe first touches the obstacle, if it does.
+pub fn first_contact(bent: Shape, place: Pose, obstacle: Obstacle) -> F64? {
+  var distance = 0.0
+  while distance <= bent.length {
+    point = place.transform_point(bent.point_at(distance))
+    clearance = obstacle.solid.distance_to(point) - bender.pipe_radius
+    if clearance < 0.0 { return distance }
+
+    // The pipe can't get to the obstacle in less than its clearance, however it curves.
+    distance += max(clearance, 1.0 / 64.0)
+  }
+
+  none
+}
+
+pub fn is_clear(wall: Wall, bent: Shape, seating: Seating) -> Bool {
+  place = placement(wall, bent, seating)
+  wall.obstacles().all(obstacle => first_contact(bent, place, obstacle) is none)
+}
+
+pub fn fits(wall: Wall, bent: Shape, seating: Seating) -> Bool {
+  arrival(wall, bent, seating).reaches() and is_clear(wall, bent, seating)
+}
+
+pub fn spins(end: End, side: Side) -> List<Seating> {
+  claim every spin: Spin { result.has(Seating { end, side, spin }) }
+
+  var seatings = List<Seating>()
+  for spin in 0..spin_count { seatings.push(Seating { end, side, spin }) }
+  seatings
+}
+
+fn all_seatings() -> List<Seating> {
+  claim every seating: Seating { result.has(seating) }
+
+  spins(:red, :left) + spins(:red, :right) + spins(:far, :left) + spins(:far, :right)
+}
+
+// How untidy a seating looks. This only chooses among those that fit.
+pub fn untidiness(wall: Wall, bent: Shape, seating: Seating) -> F64 {
+  quarter_turn = spin_count / 4
+  tilt = min(seating.spin % quarter_turn, quarter_turn - seating.spin % quarter_turn)
+  swaps = Int(seating.end) * 2 + Int(seating.side)
+  arrival(wall, bent, seating).gap.length() + F64(tilt) * 0.002 + F64(swaps) * 0.1
+}
+
+// The tidiest way that the shape reaches both boxes and clears the obstacles, if there is one.
+pub fn find_seating(wall: Wall, bent: Shape) -> Seating? {
+  claim if result is some(found) { fits(wall, bent, found) }
+  claim if result is none {
+    every seating: Seating { not fits(wall, bent, seating) }
+  }
+
+  var reaching = all_seatings().filter(seating => arrival(wall, bent, seating).reaches())
+  reaching.sort_by(seating => untidiness(wall, bent, seating))
+  reaching.first_where(seating => is_clear(wall, bent, seating))
+}
+
+pub fn passes(wall: Wall, pipe: Pipe) -> Bool {
+  spec bent = Shape(pipe)
+  spec total = pipe.bends.sum(bend => bender.after_springback(bend.pull))
+
+  // Any shape that reaches both boxes, clears the obstacles and stays within the allowance passes.
+  claim every seating: Seating {
+    if fits(wall, bent, seating) and total <= wall.allowance { result }
+  }
+
+  // Nothing else does.
+  claim if result {
+    total <= wall.allowance and any seating: Seating { fits(wall, bent, seating) }
+  }
+
+  pipe.total_degrees() <= wall.allowance and find_seating(wall, Shape(pipe)) is not none
+}
