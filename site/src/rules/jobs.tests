@@ -1,0 +1,45 @@
+import ./fitting
+import ./shape { Shape }
+
+// The rules call half a pipe 3/8 of an inch, which is a little over, and a back-to-back uses that
+// three times.
+test "each job's rules of thumb land within 3/16 of an inch" {
+  sheet = each(Job.all).sheet()
+  expect fitting.passes(sheet.wall, sheet.example)
+  bent = Shape(sheet.example)
+  seating = fitting.find_seating(sheet.wall, bent) else panic("it passed")
+  expect fitting.arrival(sheet.wall, bent, seating).gap.length() < 0.1875
+}
+
+test "each worked answer gives the marks, pulls and cut of its example" {
+  sheet = each(Job.all).sheet()
+  words = sheet.working.join(" ")
+  for made in sheet.example.bends {
+    expect words.contains(" {inches.show(made.mark)}") and words.contains(" {made.pull}°")
+  }
+
+  expect words.ends_with("= {inches.show(sheet.example.length)}.")
+}
+
+test "no job can be done with a straight piece" {
+  sheet = each(Job.all).sheet()
+  var pipe = Pipe()
+  pipe.cut(inches.to_sixteenths((sheet.wall.right.knockout - sheet.wall.left.knockout).length()))
+  expect not fitting.passes(sheet.wall, pipe)
+}
+
+test "a kick that's rolled the wrong way can't be turned to fit" {
+  mirrored = example([bend("13 3/8", 90), bend("24 13/16", 30, roll: 270)], "57 1/4")
+  expect not fitting.passes(kick().wall, mirrored)
+}
+
+test "an offset passes at 30 or 45 degrees, but two 60s are over the allowance" {
+  offset_wall = offset().wall
+  expect fitting.passes(
+    offset_wall,
+    example([bend("10", 45), bend("18 1/2", 45, roll: 180)], "56 1/4"),
+  )
+  steep = example([bend("10", 60), bend("16 7/16", 60, roll: 180)], "56 1/2")
+  expect not fitting.passes(offset_wall, steep)
+  expect fitting.passes(Wall { ..offset_wall, allowance: 120 }, steep)
+}
