@@ -80,21 +80,21 @@ fn offset() -> Sheet {
     wall: Wall {
       left: box_at("outlet box", 9.0, 14.0, :right),
       right: box_at("thermostat box", 63.0, 20.0, :left),
-      fixtures: [block(:heater, (36.0, 68.0), (2.0, 16.0), 5.0)],
+      fixtures: [block(:heater, (33.0, 68.0), (2.0, 17.0), 5.0)],
       allowance: 100,
     },
-    landmarks: [Landmark { name: "corner of the heater", at: vec3(36.0, 16.0, 1.0) }],
+    landmarks: [Landmark { name: "corner of the heater", at: vec3(33.0, 17.0, 1.0) }],
     method: [
       "An offset is two equal bends in opposite directions, so roll the pipe 180° between them.",
       "At 30°, the marks go twice the rise apart. At 45°, they go 1.4 times the rise apart.",
       `The run shrinks, so add 1/4" of pipe for each inch of rise at 30°, or 3/8" at 45°.`,
     ],
     working: [
-      `The heater is 27" away, so finish the rise at 24". The first mark is 2 × 6" before that, at 12".`,
+      `The heater is 24" away, so finish the rise at 21". The first mark is 2 × 6" before that, at 9".`,
       "Arrow on each mark, and pull to 31°. Roll to 180° for the second.",
       `Cut to 54" + 6 × 1/4" = 55 1/2".`,
     ],
-    example: example([bend("12", 30), bend("24", 30, roll: 180)], "55 1/2"),
+    example: example([bend("9", 30), bend("21", 30, roll: 180)], "55 1/2"),
   }
 }
 

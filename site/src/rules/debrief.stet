@@ -1,0 +1,50 @@
+// Names the first mark or bend that's responsible for a failed fitting. That's the first place,
+// from the red end, where the pipe parts from the nearest one that passes.
+import ./bender { Bend }
+import ./inches { Sixteenths }
+import ./pipe { Pipe }
+import ./repair
+
+pub type Slip = mark | lineup | roll | angle
+
+pub type Fault =
+  | wrong(slip: Slip, made: Bend, wanted: Bend)
+  | extra(made: Bend)
+  | missing(wanted: Bend)
+  | cut(wanted: Sixteenths)
+
+pub fn Fault.blamed(self) -> Bend? {
+  match self {
+    :wrong(_, made, _) | :extra(made) => made
+    :missing(_) | :cut(_) => none
+  }
+}
+
+pub fn first_fault(made: Pipe, repaired: Pipe) -> Fault {
+  // A bend that's blamed is on the pipe, the repair changes it, and the repair keeps all before it.
+  claim if result.blamed() is some(bend) {
+    any i in 0..made.bends.size {
+      made.bends[i] == bend
+        and repaired.bends.get(i) != bend
+        and every earlier in 0..i { repaired.bends.get(earlier) == made.bends[earlier] }
+    }
+  }
+
+  claim (result is :cut(_)) == (made.bends == repaired.bends)
+
+  shared = repair.shared_count(made.bends, repaired.bends)
+  match (made.bends.get(shared), repaired.bends.get(shared)) {
+    (none, none) => :cut(repaired.length)
+    (none, some(wanted)) => :missing(wanted)
+    (some(bend), some(wanted)) if made.bends[shared + 1..] != repaired.bends[shared..] =>
+      :wrong(first_slip(bend, wanted), bend, wanted)
+    (some(bend), _) => :extra(bend)
+  }
+}
+
+// These are in the order that they're done at the bench.
+fn first_slip(made: Bend, wanted: Bend) -> Slip {
+  if made.mark != wanted.mark { return :mark }
+  if made.lineup != wanted.lineup { return :lineup }
+  if made.roll != wanted.roll { :roll } else { :angle }
+}

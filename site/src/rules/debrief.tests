@@ -1,0 +1,78 @@
+import ./bender { Lineup }
+import ./fitting
+import ./helpers { bend, length, piece }
+import ./jobs { Job }
+
+fn fault_in(job: Job, pipe: Pipe) -> Fault {
+  first_fault(pipe, (repair.nearest(job.sheet(), pipe) else panic("there's no repair")).pipe)
+}
+
+// What went wrong, and at which mark.
+fn blame(job: Job, pipe: Pipe) -> (Slip, Int)? {
+  :wrong(slip, made, _) = fault_in(job, pipe) else return none
+  (slip, pipe.number_of(made.mark))
+}
+
+test "good bends on the wrong length blame the cut" {
+  expect fault_in(:stub, piece([bend("7 3/8", 93)], cut: each("44", "100"))) == :cut(length("46"))
+}
+
+test "forgetting the take-up blames the mark, from whichever box it was measured" {
+  (marked, wanted) = each(("12 3/8", "7 3/8"), ("36 3/8", "31 3/8"))
+  expect fault_in(:stub, piece([bend(marked, 93)]))
+    == :wrong(:mark, bend(marked, 93), bend(wanted, 93))
+}
+
+test "forgetting the springback blames the pull" {
+  made = bend("7 3/8", 90)
+  expect fault_in(:stub, piece([made], cut: "46")) == :wrong(:angle, made, bend("7 3/8", 93))
+}
+
+test "an offset whose first mark would do is blamed on its second" {
+  expect blame(:offset, piece([bend("10", 31), bend("19", 31, roll: 180)])) == (:mark, 2)
+}
+
+test "an offset that starts too late is blamed on its first mark" {
+  expect blame(:offset, piece([bend("18", 31), bend("30", 31, roll: 180)])) == (:mark, 1)
+}
+
+test "an offset of 45s isn't blamed for differing from the example's 30s" {
+  expect blame(:offset, piece([bend("10", 47), bend("22", 47, roll: 180)])) == (:mark, 2)
+  expect blame(:offset, piece([bend("10", 47), bend("18 1/2", 47, roll: 150)])) == (:roll, 2)
+}
+
+test "the arrow in place of the star blames the lineup" {
+  expect blame(:back_to_back, piece([bend("11 3/8", 93), bend("54 7/16", 93)])) == (:lineup, 2)
+}
+
+test "of two mistakes, the first is named" {
+  expect blame(:kick, piece([bend("18 3/8", 93), bend("30", 31, roll: 270)])) == (:mark, 1)
+  expect blame(:kick, piece([bend("13 3/8", 80), bend("24 13/16", 31, roll: 270)])) == (:angle, 1)
+}
+
+test "a bend too many or too few is named" {
+  stray = bend("30", 20)
+  expect fault_in(:stub, piece([bend("7 3/8", 93), stray])) == :extra(stray)
+  expect fault_in(:offset, piece([bend("7", 31, roll: 90)])) == :missing(bend("19", 31, roll: 270))
+  expect fault_in(:stub, Pipe()) == :missing(bend("7 3/8", 93))
+}
+
+test "a bad pull planted in any bend of any job is traced to that bend" {
+  job = each(Job.all)
+  var bends = job.sheet().example.bends
+  i = each(0..bends.size)
+
+  // A saddle that is pulled too little can bow away from the wall and still pass.
+  bends[i].pull += if bends[i].degrees() == 90 { -12 } else { 12 }
+  expect blame(job, piece(bends)) == (:angle, i + 1)
+}
+
+test "whatever is bent, there's a repair that passes" (job: Job, bends: List<Bend>) {
+  var pipe = Pipe()
+  for made in bends[..min(bends.size, 6)] {
+    pipe = Pipe.with_bends(pipe.bends + [made]) else continue
+  }
+
+  found = repair.nearest(job.sheet(), pipe) else panic("there's no repair")
+  expect fitting.passes(job.sheet().wall, found.pipe)
+}

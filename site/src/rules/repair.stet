@@ -1,0 +1,241 @@
+// Looks for the passing pipe that's most like a failed one. Most of this file only proposes lists
+// of bends. The fitting has the last word on each, in `verify`.
+import ./bender { Bend, Lineup }
+import ./fitting { Seating }
+import ./inches { Sixteenths }
+import ./jobs { Sheet }
+import ./pipe { Pipe }
+import ./shape { Shape }
+import ./wall { Side, Wall }
+
+pub data Repair { pipe: Pipe, seating: Seating }
+
+pub fn Repair.works_on(self, wall: Wall) -> Bool {
+  @pipe.total_degrees() <= wall.allowance and fitting.fits(wall, Shape(@pipe), @seating)
+}
+
+// Smaller changes are tried first, and only the last resort takes bends from the job's example. So
+// someone who has found their own way isn't blamed for that.
+pub fn nearest(sheet: Sheet, pipe: Pipe) -> Repair? {
+  claim if result is some(repair) { repair.works_on(sheet.wall) }
+
+  best_of(sheet.wall, pipe, [pipe.bends])
+    else best_of(sheet.wall, pipe, single_changes(pipe.bends, sheet.example))
+    else first_of(sheet.wall, pipe, slides(pipe.bends, sheet.example))
+    else first_of(sheet.wall, pipe, grafts(pipe.bends, sheet.example))
+}
+
+// A proposal that has been bent, cut to suit, and held with its red end in one box.
+type Candidate { pipe: Pipe, seating: Seating, arrival: fitting.Arrival }
+
+fn candidates(wall: Wall, bends: [Bend]) -> List<Candidate> {
+  stick = Pipe.with_bends(bends) else return []
+  Side.all.filter_map(side => aim(wall, stick, side))
+}
+
+// Cuts the stick and spins it to end as near the other box as it can, if that's near enough.
+fn aim(wall: Wall, stick: Pipe, side: Side) -> Candidate? {
+  (from, to) = wall.boxes_from(side)
+  target = from.exit().inverse().times(to.exit())
+  end = Shape(stick).far_end
+
+  // Where the knockouts are parallel, every spin gives the same heading, so go by position.
+  is_parallel = shape.heading(target).x.abs() > 0.5
+  (have, want) = if is_parallel {
+    (end.at, target.at)
+  } else {
+    (shape.heading(end), -shape.heading(target))
+  }
+
+  degrees = (want.z.atan2(want.y) - have.z.atan2(have.y)).to_degrees()
+  steps = (degrees * F64(fitting.spins_per_degree)).round().to_int_clamped()
+  seating = Seating { end: :red, side, spin: steps.floor_mod(fitting.spin_count) }
+
+  spun = shape.turned(shape.x_axis, degrees).times(end)
+  excess = inches.to_sixteenths((spun.at - target.at).dot(shape.heading(spun)))
+  pipe = try cut_to(stick, inches.stick_length - excess)
+  arrival = fitting.arrival(wall, Shape(pipe), seating)
+  if arrival.reaches() { Candidate { pipe, seating, arrival } } else { none }
+}
+
+fn cut_to(stick: Pipe, length: Int) -> Pipe? {
+  var pipe = try Pipe.with_bends(stick.bends)
+  if length != pipe.length {
+    pipe.cut(try Sixteenths.of(length)) catch _ { return none }
+  }
+
+  pipe
+}
+
+// Keeps the length that the pipe was really cut to, if that works too.
+fn verify(wall: Wall, made: Pipe, candidate: Candidate) -> Repair? {
+  claim if result is some(repair) { repair.works_on(wall) }
+
+  for length in [made.length, candidate.pipe.length] {
+    pipe = cut_to(candidate.pipe, length) else continue
+    for spin in spins_to_try(candidate) {
+      repair = Repair { pipe, seating: Seating { ..candidate.seating, spin } }
+      if repair.works_on(wall) { return repair }
+    }
+  }
+
+  none
+}
+
+// A saddle ends on the line that it starts on, so aiming it says nothing about its spin.
+fn spins_to_try(candidate: Candidate) -> List<fitting.Spin> {
+  end = Shape(candidate.pipe).far_end.at
+  if end.y.hypot(end.z) > fitting.max_gap { return [candidate.seating.spin] }
+  roll = candidate.pipe.bends.first()?.roll else 0
+  [0, 90, 180, 270].map(turn => (roll + turn) % 360 * fitting.spins_per_degree)
+}
+
+fn first_verified(wall: Wall, made: Pipe, found: [Candidate]) -> Repair? {
+  claim if result is some(repair) { repair.works_on(wall) }
+
+  for candidate in found {
+    if verify(wall, made, candidate) is some(repair) { return repair }
+  }
+
+  none
+}
+
+fn first_of(wall: Wall, made: Pipe, proposals: [List<Bend>]) -> Repair? {
+  first_verified(wall, made, proposals.flat_map(bends => candidates(wall, bends)))
+}
+
+// A change that makes the pipe land true has found the mistake, while one that scrapes in has only
+// made up for it. Of two that are as true, the later is taken, since all before it was sound.
+fn best_of(wall: Wall, made: Pipe, proposals: [List<Bend>]) -> Repair? {
+  var found = proposals.flat_map(bends => candidates(wall, bends))
+  found.sort_by(candidate => {
+    hundredths = (candidate.arrival.gap.length() * 100.0).to_int_clamped()
+    skew = candidate.arrival.skew.round().to_int_clamped()
+    moved = (made.bends.sum(bend => bend.mark) - candidate.pipe.bends.sum(bend => bend.mark)).abs()
+    (
+      skew,
+      hundredths / 25,
+      moved > 0,
+      -shared_count(made.bends, candidate.pipe.bends),
+      hundredths,
+      moved,
+    )
+  })
+
+  first_verified(wall, made, found)
+}
+
+// How many bends from the red end are the same in both.
+pub fn shared_count(these: [Bend], those: [Bend]) -> Int {
+  claim 0 <= result <= min(these.size, those.size)
+  claim every i in 0..result { these[i] == those[i] }
+  claim if result < min(these.size, those.size) { these[result] != those[result] }
+
+  var count = 0
+  while count < min(these.size, those.size) and these[count] == those[count] { count += 1 }
+  count
+}
+
+// Every way to leave out one bend, or to change one thing about it.
+fn single_changes(bends: List<Bend>, example: Pipe) -> List<List<Bend>> {
+  var proposals = List<List<Bend>>()
+  for i, bend in bends {
+    var others = copy bends
+    _ = others.remove(i)
+    for changed in variations(bend, example.bends.get(i)?.lineup) {
+      proposals.push(others + [changed])
+    }
+
+    proposals.push(others)
+  }
+
+  proposals
+}
+
+const furthest_move = 10 * 16
+
+fn variations(bend: Bend, usual_lineup: Lineup?) -> List<Bend> {
+  var changed = List<Bend>()
+  if usual_lineup is some(lineup) { changed.push(Bend { ..bend, lineup }) }
+  for degrees in 1..=97 {
+    changed.push(Bend { ..bend, pull: bender.pull_for(degrees) })
+  }
+
+  for roll in 0..360 { changed.push(Bend { ..bend, roll }) }
+  for move in -furthest_move..=furthest_move {
+    if Sixteenths.of(bend.mark + move) is some(mark) { changed.push(Bend { ..bend, mark }) }
+  }
+
+  changed
+}
+
+// The example, and the same shape as it would be bent by someone who began at the other box.
+fn both_ways(example: Pipe) -> List<List<Bend>> {
+  backward = example.bends.reversed().map(bend => Bend {
+    ..bend,
+    mark: example.length - bend.mark,
+    lineup: Lineup { ..bend.lineup, hook: if bend.lineup.hook == :red { :far } else { :red } },
+    roll: (360 - bend.roll) % 360,
+  })
+
+  [example.bends, backward]
+}
+
+// The same bends, moved along together until they're centered where the example's are.
+fn slides(bends: List<Bend>, example: Pipe) -> List<List<Bend>> {
+  if bends.is_empty() { return [] }
+  shifts = both_ways(example).map(plan => inches.nearest_sixteenth(middle(plan) - middle(bends)))
+  shifts.sorted_by(shift => shift.abs()).map(shift => {
+    bends.filter_map(bend => Sixteenths.of(bend.mark + shift).map(mark => Bend { ..bend, mark }))
+  })
+}
+
+fn middle(bends: [Bend]) -> Int { (bends[0].start() + bends[bends.size - 1].end()) / 2 }
+
+// The first few bends that were made, followed by the rest of the example's. Those that keep the
+// most come first, and the last is the example itself.
+fn grafts(bends: List<Bend>, example: Pipe) -> List<List<Bend>> {
+  first_start = bends.first()?.start() else example.bends[0].start()
+  plans = both_ways(example).sorted_by(plan => (plan[0].start() - first_start).abs())
+  var proposals = List<List<Bend>>()
+  for kept in reverse 0..=min(bends.size, example.bends.size) {
+    for plan in plans {
+      // The rest can be spaced from the next bend that was made, from the last that's kept, or
+      // from the red end.
+      anchors = [kept, kept - 1].filter(i => 0 <= i < min(bends.size, plan.size))
+      for shift in anchors.map(
+        i => Bend { ..bends[i], pull: plan[i].pull }.start() - plan[i].start()
+      ) + [0] {
+        if graft(bends, kept, plan, shift) is some(grafted) { proposals.push(grafted) }
+      }
+    }
+  }
+
+  proposals + [example.bends]
+}
+
+fn graft(bends: [Bend], kept: Int, plan: [Bend], shift: Int) -> List<Bend>? {
+  turn = (bends.first()?.roll else plan[0].roll) - plan[0].roll
+  var grafted: List<Bend> = bends[..kept]
+  for i in kept..plan.size {
+    mark = try Sixteenths.of(plan[i].mark + inches.nearest_sixteenth(shift))
+    planned = Bend { ..plan[i], mark, roll: (plan[i].roll + turn).floor_mod(360) }
+    grafted.push(
+      if bends.get(i) is some(made) { try in_the_manner_of(made, planned) } else { planned }
+    )
+  }
+
+  grafted
+}
+
+// A mark that's this close to the plan's isn't worth blaming.
+const close_enough = 3
+
+// The planned curve, with as much as possible kept from the way that the real one was set up.
+fn in_the_manner_of(made: Bend, planned: Bend) -> Bend? {
+  if (made.mark - planned.mark).abs() <= close_enough { return Bend { ..planned, mark: made.mark } }
+  alike = Bend { ..planned, mark: made.mark, lineup: made.lineup }
+  move = inches.nearest_sixteenth(planned.start() - alike.start())
+  if move.abs() <= close_enough { return alike }
+  Bend { ..alike, mark: try Sixteenths.of(made.mark + move) }
+}
