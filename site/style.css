@@ -37,6 +37,25 @@ body { background: #121418 }
 
 .stage { grid-template-areas: "view controls" "pipe controls"; grid-template-rows: auto 1fr; align-items: start; padding: 0 }
 
+.controls { grid-area: controls; display: grid; grid-template-columns: minmax(0, 1fr); gap: 10px }
+.tool { display: grid; grid-template-columns: minmax(0, 1fr); gap: 8px; padding: 12px 14px; border-radius: 12px; background: var(--panel) }
+.tool h3 {
+  display: flex;
+  align-items: center;
+  gap: 8px;
+  margin: 0;
+  color: var(--tape);
+  font-size: 0.8rem;
+  letter-spacing: 0.07em;
+  text-transform: uppercase;
+}
+.tool p { margin: 0 }
+.hint { color: var(--muted-foreground); font-size: 0.85rem }
+.hint b { color: var(--foreground) }
+
+/* A label that's laid over a picture. */
+.tag { padding: 1px 7px; border-radius: 5px; background: #14171be0; font-size: clamp(0.65rem, 1.6vw, 0.85rem); font-weight: 700 }
+
 @media (max-width: 900px) {
   .page { padding-inline: 10px }
   .masthead h1 { font-size: 1rem }

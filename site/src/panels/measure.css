@@ -1,0 +1,31 @@
+.blade-edge { stroke: #0006; stroke-width: 11; stroke-linecap: square }
+.blade { stroke: var(--tape); stroke-width: 9; stroke-linecap: square }
+.blade-ticks { stroke: var(--ink); stroke-width: 5 }
+
+/* Each label stands aside from its leg, so that a short leg isn't hidden. */
+.leg { translate: 0 85%; color: var(--tape) }
+.leg.plumb { translate: calc(-50% - 10px) 0 }
+.leg.square { translate: calc(50% + 16px) -40% }
+
+.pin {
+  width: 24px;
+  height: 24px;
+  min-height: 0;
+  padding: 0;
+  border: 3px solid var(--ink);
+  border-radius: 50%;
+  background: var(--tape);
+  scale: 0.8;
+  cursor: pointer;
+  pointer-events: auto;
+}
+.pin:hover, .pin[aria-pressed="true"] { background: white; scale: 1 }
+
+@media (prefers-reduced-motion: no-preference) {
+  .beckoning[aria-pressed="false"] { animation: beckon 1.6s infinite }
+}
+
+@keyframes beckon {
+  from { box-shadow: 0 0 0 0 #f5c518 }
+  to { box-shadow: 0 0 0 16px #f5c51800 }
+}

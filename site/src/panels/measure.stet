@@ -1,0 +1,84 @@
+// The first step: running a tape between two points on the wall.
+import ../rules/tape { Reading, Span }
+import ../scene/camera { Camera }
+import ../scene/room
+import ../scene/viewport { Over, Viewport }
+import ../state/workshop
+import ./notebook
+
+pub view Measure() {
+  var orbit = room.home
+  var hooked_on: Size? = none
+  live camera = room.camera_for(@orbit)
+  live shown = if @hooked_on is none { workshop.readings.last() } else { none }
+
+  fn touch(landmark: Size) {
+    match @hooked_on.take() {
+      none => @hooked_on = landmark
+      some(from) => if from != landmark { workshop.note(Span { from, to: landmark }) }
+    }
+  }
+
+  <Viewport label="The wall" orbit={edit @orbit} home={room.home}>
+    view picture() {
+      <room.Backdrop camera={@camera} wall={workshop.sheet.wall}/>
+      <room.Fixtures camera={@camera} wall={workshop.sheet.wall}/>
+      if @shown is some(reading) { <Blade camera={@camera} reading={reading}/> }
+    }
+    view overlay() {
+      for i, leg in (@shown?.legs else []) key i {
+        <Over spot={@camera.project(leg.from.mix(leg.to, 0.5))}>
+          <span
+            class="tag leg"
+            class.plumb={leg.from.y != leg.to.y}
+            class.square={leg.from.z != leg.to.z}
+          >
+            {leg.text}
+          </span>
+        </Over>
+      }
+      for i, landmark in tape.landmarks(workshop.sheet) key i {
+        <Over spot={@camera.project(landmark.at)}>
+          <button
+            class="plain pin"
+            class.beckoning={@shown is none}
+            aria-label="Tape at the {landmark.name}"
+            aria-pressed={@hooked_on == i}
+            data-tip="The {landmark.name}"
+            on.click={touch(i)}
+            on.keydown.escape={@hooked_on = none}
+          ></button>
+        </Over>
+      }
+    }
+  </Viewport>
+  <div class="controls">
+    <section class="tool">
+      <h3>"Measure the wall"</h3>
+      <p role="status">
+        if @hooked_on is none {
+          "Pick a yellow point to hook the tape on."
+        } else {
+          "Now pick a second point to read the tape there."
+        }
+      </p>
+      <notebook.Measurements/>
+      <p class="hint">
+        "The tape reads to the center of each knockout. This job allows "
+        <b>"{workshop.sheet.wall.allowance}°"</b>
+        " of bends in all."
+      </p>
+    </section>
+    <notebook.Method is_open={true}/>
+  </div>
+}
+
+view Blade(camera: Camera, reading: Reading) {
+  for i, leg in reading.legs key i {
+    points = camera.outline([leg.from, leg.to])
+    inch = camera.slope((leg.to - leg.from).normalize_or_zero()).length()
+    <polyline class="blade-edge" points={points}/>
+    <polyline class="blade" points={points}/>
+    <polyline class="blade-ticks" points={points} stroke-dasharray="{inch * 0.1} {inch * 0.9}"/>
+  }
+}

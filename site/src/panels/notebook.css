@@ -1,0 +1,13 @@
+.measurements { display: grid; grid-template-columns: 1fr; gap: 6px; margin: 0 }
+.measurements:empty { display: none }
+.measurements div { display: block; padding-left: 10px; border-left: 3px solid var(--tape) }
+dt { color: var(--muted-foreground); font-size: 0.8rem }
+dt::first-letter { text-transform: uppercase }
+dd { margin: 0; font-weight: 700 }
+
+.paper { padding: 6px 14px; border-radius: 12px; background: #f3ecd8; color: #2b2820 }
+details { margin: 0; padding: 0; border: 0; background: none }
+details + details { border-top: 1px dashed #b9ae8f }
+summary { padding-block: 6px; color: inherit; font-weight: 700; outline-color: currentColor }
+ul, ol { display: grid; gap: 6px; margin: 0 0 10px; padding-left: 1.2em; font-size: 0.9rem }
+li::marker { color: #7a6f50 }

@@ -1,0 +1,43 @@
+// Measuring the wall.
+import json { Json }
+import vectors { vec3 }
+import ./inches
+import ./jobs { Landmark, Sheet }
+import ./shape { Point }
+
+// The two knockouts, and then the job's other landmarks.
+pub fn landmarks(sheet: Sheet) -> List<Landmark> {
+  boxes = [sheet.wall.left, sheet.wall.right]
+  boxes.map(box => Landmark { name: box.name, at: box.knockout }) + sheet.landmarks
+}
+
+// The positions of two landmarks in that list.
+pub data Span { from: Size, to: Size }
+pub Span is Json
+
+pub fn Span.has_same_ends(self, other: Span) -> Bool {
+  self == other or (@from == other.to and @to == other.from)
+}
+
+// A tape is held level, plumb or square to the wall, so a reading has up to three legs.
+pub data Leg { from: Point, to: Point, text: Text }
+pub data Reading { title: Text, legs: List<Leg> }
+
+pub fn measure(sheet: Sheet, span: Span) -> Reading? {
+  all = landmarks(sheet)
+  (from, to) = (try all.get(span.from), try all.get(span.to))
+  plumb = vec3(from.at.x, to.at.y, from.at.z)
+  level = vec3(to.at.x, to.at.y, from.at.z)
+  legs = [
+    leg(from.at, plumb, if to.at.y > from.at.y { "up" } else { "down" }),
+    leg(plumb, level, "across"),
+    leg(level, to.at, if to.at.z > from.at.z { "out" } else { "in" }),
+  ]
+  Reading { title: "{from.name} to {to.name}", legs: legs.filter(it => it.from != it.to) }
+}
+
+fn leg(from: Point, to: Point, direction: Str) -> Leg {
+  Leg { from, to, text: "{inches.show(inches.to_sixteenths((to - from).length()))} {direction}" }
+}
+
+pub fn Reading.summary(self) -> Text { @legs.map(it => it.text).join(", ") }
