@@ -37,6 +37,12 @@ body { background: #121418 }
 
 .stage { grid-template-areas: "view controls" "pipe controls"; grid-template-rows: auto 1fr; align-items: start; padding: 0 }
 
+.steps { display: flex; gap: 2px; padding: 3px; border: 0; border-radius: 10px; background: var(--panel); box-shadow: none }
+.steps [role="tab"] { flex: 1; justify-content: center; min-height: 2rem; margin: 0; padding: 0 8px; border: 0; border-radius: 7px; box-shadow: none; font-weight: 700 }
+.steps [aria-selected="true"] { background: #39424d; color: var(--tape) }
+
+.toasts { --toasts-inset: auto auto 1rem 1rem }
+
 .controls { grid-area: controls; display: grid; grid-template-columns: minmax(0, 1fr); gap: 10px }
 .tool { display: grid; grid-template-columns: minmax(0, 1fr); gap: 8px; padding: 12px 14px; border-radius: 12px; background: var(--panel) }
 .tool h3 {
@@ -55,6 +61,24 @@ body { background: #121418 }
 
 /* A label that's laid over a picture. */
 .tag { padding: 1px 7px; border-radius: 5px; background: #14171be0; font-size: clamp(0.65rem, 1.6vw, 0.85rem); font-weight: 700 }
+
+.caption { position: absolute; inset: auto 8rem 10px 14px; margin: 0; color: #c3cad3; font-size: clamp(0.7rem, 1.6vw, 0.9rem); line-height: 1.2; pointer-events: none }
+
+.mark-number {
+  display: grid;
+  place-items: center;
+  width: 24px;
+  height: 24px;
+  min-height: 0;
+  padding: 0;
+  border-radius: 50%;
+  background: #dfe4ea;
+  color: var(--ink);
+  font-size: 0.85rem;
+  font-weight: 800;
+}
+.mark-number.chosen { background: var(--tape) }
+.mark-number.beside { translate: -60% 75%; scale: 0.8; box-shadow: 0 1px 4px #0008 }
 
 @media (max-width: 900px) {
   .page { padding-inline: 10px }

@@ -1,7 +1,23 @@
+import widgets/dialog
+import widgets/tabs
+import widgets/toasts
 import widgets/tooltips
+import ./panels/bench { Bench }
 import ./panels/measure { Measure }
 import ./rules/jobs { Job }
 import ./state/workshop
+
+table Step | label: Str {
+  measure  | "Measure"
+  bend     | "Mark & bend"
+}
+
+var step = Step.measure
+
+fn open(job: Job) {
+  workshop.open(job)
+  @step = :measure
+}
 
 view Page() {
   <div class="page dark">
@@ -9,9 +25,7 @@ view Page() {
       <h1>"Conduit " <span>"Bending Bench"</span></h1>
       <nav aria-label="Jobs">
         for choice in Job.all {
-          <button aria-label={choice.title} on.click={workshop.open(choice)}>
-            "{choice.number()}"
-          </button>
+          <button aria-label={choice.title} on.click={open(choice)}>"{choice.number()}"</button>
         }
       </nav>
     </header>
@@ -20,9 +34,26 @@ view Page() {
         <hgroup>
           <h2>"Job {workshop.job.number()}: {workshop.job.title}"</h2><p>{workshop.sheet.brief}</p>
         </hgroup>
+        <tabs.Tabs
+          id="steps"
+          class="steps"
+          aria-label="Steps"
+          items={Step.all}
+          selected={@step}
+          on.select={@step = value}
+        >
+          view label(item) { {item.label} }
+        </tabs.Tabs>
       </div>
-      <div class="stage"><Measure key={workshop.job}/></div>
+      <tabs.Panel id="steps" class="stage" key={workshop.job}>
+        match @step {
+          :measure => <Measure on.done={@step = :bend}/>
+          :bend => <Bench/>
+        }
+      </tabs.Panel>
     </main>
+    <dialog.ConfirmDialog/>
+    <toasts.ToastList/>
     <tooltips.Tooltips/>
   </div>
 }

@@ -6,7 +6,7 @@ import ../scene/viewport { Over, Viewport }
 import ../state/workshop
 import ./notebook
 
-pub view Measure() {
+pub view Measure(on.done) {
   var orbit = room.home
   var hooked_on: Size? = none
   live camera = room.camera_for(@orbit)
@@ -68,6 +68,9 @@ pub view Measure() {
         <b>"{workshop.sheet.wall.allowance}°"</b>
         " of bends in all."
       </p>
+      <button class.primary={not workshop.readings.is_empty()} on.click={on.done()}>
+        "Go to the bench"
+      </button>
     </section>
     <notebook.Method is_open={true}/>
   </div>

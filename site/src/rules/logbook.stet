@@ -13,7 +13,7 @@ pub fn Work.note(edit self, span: Span) {
   @spans.push(span)
 }
 
-pub data Logbook { jobs: Map<Job, Work> = Map() }
+pub data Logbook { jobs: Map<Job, Work> = Map(), scrapped: Size = 0 }
 pub Logbook is Json
 
 pub fn Logbook.work_on(self, job: Job) -> Work { @jobs.get(job) else Work {} }

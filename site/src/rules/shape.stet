@@ -58,3 +58,9 @@ pub fn Shape.pose_at(self, distance: F64) -> Pose {
 }
 
 pub fn Shape.point_at(self, distance: F64) -> Point { @pose_at(distance).at }
+
+// Points that are close enough together to draw a smooth pipe through.
+pub fn stations(from: F64, to: F64) -> List<F64> {
+  steps = ((to - from) * 2.0).ceil().to_int_clamped(low: 1)
+  List.filled_by(steps + 1, i => from + (to - from) * F64(i) / F64(steps))
+}

@@ -1,8 +1,10 @@
-// Measuring the wall.
+// Measuring the wall, and measuring along a pipe.
 import json { Json }
 import vectors { vec3 }
+import ./bender
 import ./inches
 import ./jobs { Landmark, Sheet }
+import ./pipe { Pipe }
 import ./shape { Point }
 
 // The two knockouts, and then the job's other landmarks.
@@ -41,3 +43,24 @@ fn leg(from: Point, to: Point, direction: Str) -> Leg {
 }
 
 pub fn Reading.summary(self) -> Text { @legs.map(it => it.text).join(", ") }
+
+// A place on a pipe to measure from, in sixteenths from the red end.
+pub data Origin { name: Text, at: Int }
+
+pub const red_end = Origin { name: "the red end", at: 0 }
+
+pub fn origins(pipe: Pipe) -> List<Origin> {
+  var found: List<Origin> = [red_end]
+  for mark in pipe.marks.sorted() {
+    number = pipe.number_of(mark)
+    found.push(Origin { name: "mark {number}", at: mark })
+
+    // A tape that's hooked behind a stub reads one take-up where the curve ends.
+    if pipe.bend_at(mark) is some(bend) and bend.degrees() >= 85 {
+      back = inches.nearest_sixteenth(bend.end() - bender.take_up)
+      found.push(Origin { name: "back of bend {number}", at: back })
+    }
+  }
+
+  found
+}

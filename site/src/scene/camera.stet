@@ -54,8 +54,8 @@ pub fn Camera.framing(orbit: Orbit, points: [Point]) -> Camera {
   }
 
   size = (high - low).max(vec2(1.0, 1.0))
-  scale = 0.8 * min(picture_width / size.x, picture_height / size.y)
-  Camera { ..aimed, scale, pan: (low + high) * (-scale / 2.0) }
+  scale = 0.8 * orbit.zoom * min(picture_width / size.x, picture_height / size.y)
+  Camera { ..aimed, scale, pan: orbit.pan - (low + high) * (scale / 2.0) }
 }
 
 // How far across the picture a step in the scene goes.

@@ -1,10 +1,16 @@
 // The job that's open, and the work that's been done on every job.
 import storage
+import extra/undo
+import widgets/toasts
+import ../rules/pipe { Pipe, Refusal }
 import ../rules/jobs { Job }
 import ../rules/logbook { Logbook }
 import ../rules/tape { Span }
 
-live saved = storage.slot("logbook", Logbook {})
+var history = undo.History<Pipe>.new()
+
+// Undo mustn't erase what another tab has done.
+live saved = storage.slot("logbook", Logbook {}, on.outside_change: @history.clear())
 
 // Each tab has its own open job, so that one can't switch the job under another.
 live open_job = storage.slot("job", Job.stub, area: :session)
@@ -12,11 +18,52 @@ live open_job = storage.slot("job", Job.stub, area: :session)
 pub live book = @saved.value
 pub live job = @open_job.value
 pub live sheet = @job.sheet()
+pub live pipe = @book.work_on(@job).pipe
+pub live can_undo = @history.can_undo()
+pub live can_redo = @history.can_redo()
 pub live readings = @book.work_on(@job).spans.filter_map(span => tape.measure(@sheet, span))
 
-pub fn open(choice: Job) { @open_job.set(choice) }
+pub fn open(choice: Job) {
+  if choice != @job { @history.clear() }
+  @open_job.set(choice)
+}
 
 pub fn note(span: Span) {
   current = @job
-  @saved.change(it => it.update(current, work => work.note(span)))
+  @saved.change(it => it.update(current, entry => entry.note(span)))
+}
+
+// Does something to the pipe, as one step to undo. If it's refused, this says why and returns
+// false.
+pub fn work(step: fn(edit Pipe) fails Refusal) -> ignorable Bool {
+  var changed = copy @pipe
+  @history.change(edit changed, step) catch refusal {
+    toasts.show(refusal.reason, kind: :error)
+    return false
+  }
+
+  keep(changed)
+  true
+}
+
+pub fn step_back() {
+  var earlier = copy @pipe
+  if @history.undo(edit earlier) { keep(earlier) }
+}
+
+pub fn step_forward() {
+  var later = copy @pipe
+  if @history.redo(edit later) { keep(later) }
+}
+
+// What goes in the scrap bin stays there.
+pub fn scrap() {
+  @history.clear()
+  @saved.change(it => it.scrapped += 1)
+  keep(Pipe())
+}
+
+fn keep(kept: Pipe) {
+  current = @job
+  @saved.change(it => it.update(current, entry => entry.pipe = copy kept))
 }

@@ -1,0 +1,76 @@
+// The second step: marking, bending and cutting.
+import icons { Icon }
+import widgets/dialog
+import ../rules/pipe { Pipe }
+import ../scene/camera { Camera, Orbit }
+import ../scene/piece { Conduit, MarkNumbers }
+import ../scene/viewport { Viewport }
+import ../state/workshop
+import ./hand_tools { Pencil, Saw }
+import ./notebook
+import ./strip { Strip }
+
+pub view Bench() {
+  <WholePipe/>
+  <section class="tool laid-flat">
+    <PipeButtons/>
+    <Strip/>
+  </section>
+  <div class="controls">
+    <Pencil/>
+    <Saw/>
+    <notebook.Measurements/>
+    <notebook.Method is_open={false}/>
+  </div>
+}
+
+const home = Orbit { yaw: -20.0, pitch: 20.0 }
+
+view WholePipe() {
+  var orbit = home
+  live whole = piece.laid_out(workshop.pipe)
+  live camera = Camera.framing(@orbit, @whole.line)
+
+  <Viewport label="The whole pipe" orbit={edit @orbit} home={home}>
+    view picture() { <Conduit camera={@camera} piece={@whole}/> }
+    view overlay() {
+      <MarkNumbers camera={@camera} piece={@whole}/>
+      <p class="caption">
+        if workshop.pipe.marks.is_empty() {
+          "Pencil a mark: type its distance, or click the pipe on the tape below."
+        } else {
+          "Pick a mark on the tape below to put it in the bender."
+        }
+      </p>
+    }
+  </Viewport>
+}
+
+action scrap() {
+  skip if running
+
+  detail = "You'll get a fresh ten-foot stick. This can't be undone."
+  if await dialog.confirm(
+    "Scrap this pipe?",
+    detail: detail,
+    accept: "Scrap it",
+    is_destructive: true,
+  ) {
+    workshop.scrap()
+  }
+}
+
+view PipeButtons() {
+  <div class="pipe-buttons">
+    <h3><Icon name={icons.ruler}/>"Along the tape"</h3>
+    <button class="ghost small" disabled={not workshop.can_undo} on.click={workshop.step_back()}>
+      <Icon name={icons.undo_2}/>"Undo"
+    </button>
+    <button class="ghost small" disabled={not workshop.can_redo} on.click={workshop.step_forward()}>
+      <Icon name={icons.redo_2}/>"Redo"
+    </button>
+    <button class="ghost small" disabled={workshop.pipe == Pipe()} on.click={scrap()}>
+      <Icon name={icons.trash_2}/>"New stick"
+    </button>
+  </div>
+}

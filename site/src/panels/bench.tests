@@ -1,0 +1,84 @@
+import test_tabs { css }
+import ./steps { cut, mark, open_bench, sum }
+
+with test_tabs
+
+test "marks are numbered from the red end, and can be measured from each other" {
+  tab = open_bench()
+  mark(tab, "20")
+  mark(tab, "7 3/8")
+  tab.type("Measured from", "from mark 2")
+  mark(tab, "12.5")
+  for name in [`Mark 1 at 7 3/8"`, `Mark 2 at 20"`, `Mark 3 at 32 1/2"`] {
+    expect tab.is_visible(name)
+  }
+}
+
+test "clicking the pipe marks it under the pointer" {
+  tab = open_bench()
+  cut(tab, "50")
+  box = tab.bounding_box(css(".stick"))
+  tab.point_at(css(".stick"), box.width / 4.0, 8.0)
+  tab.pointer_down()
+  tab.pointer_up()
+  expect tab.is_visible(`Mark 1 at 12 1/2"`)
+}
+
+test "a mistake is explained, and what was typed is left to mend" {
+  tab = open_bench()
+  cut(tab, "40")
+  mark(tab, "seven")
+  expect tab.is_visible("Write inches from 0 to 120, such as 7 3/8 or 7.375.")
+  mark(tab, "41")
+  expect tab.is_visible("That's past the end of the pipe.")
+    and tab.value("Distance to mark") == "41"
+  cut(tab, "50")
+  expect tab.is_visible("A saw can only make it shorter.")
+  expect sum(tab) == `40" straight = 40"`
+}
+
+test "a cut can be undone and redone, and outlasts a reload" {
+  tab = open_bench()
+  cut(tab, "46")
+  tab.click("Undo")
+  expect sum(tab) == `120" straight = 120"` and tab.is_disabled("Undo")
+  tab.click("Redo")
+  tab.reload()
+  tab.click("Mark & bend")
+  expect sum(tab) == `46" straight = 46"`
+}
+
+test "each job has its own pipe, and undo doesn't carry one to another" {
+  tab = open_bench()
+  cut(tab, "46")
+  tab.click("Offset")
+  tab.click("Mark & bend")
+  expect sum(tab) == `120" straight = 120"` and tab.is_disabled("Undo")
+}
+
+test "two tabs work on the same pipe, and neither can undo the other" {
+  (first, second) = (open_bench(), open_bench())
+  mark(first, "10")
+  cut(second, "46")
+  expect second.is_visible(`Mark 1 at 10"`)
+  expect sum(first) == `46" straight = 46"` and first.is_disabled("Undo")
+}
+
+test "scrapping asks first" {
+  tab = open_bench()
+  cut(tab, "46")
+  tab.click("New stick")
+  tab.press("escape")
+  expect sum(tab) == `46" straight = 46"`
+  tab.click("New stick")
+  tab.click("Scrap it")
+  expect sum(tab) == `120" straight = 120"` and tab.is_disabled("New stick")
+}
+
+test "the bench still works when nothing can be saved" {
+  tab = open_bench()
+  tab.set_storage_full(true)
+  mark(tab, "10")
+  cut(tab, "46")
+  expect sum(tab) == `46" straight = 46"` and tab.is_visible(`Mark 1 at 10"`)
+}

@@ -1,0 +1,21 @@
+// What a person does at the bench, for the page tests to share.
+import test_tabs { BrowserTab, css, open_tab }
+
+pub fn open_bench(job: Str = "Stub-up") -> BrowserTab {
+  tab = open_tab("/")
+  tab.click(job)
+  tab.click("Mark & bend")
+  tab
+}
+
+pub fn mark(tab: BrowserTab, distance: Str) {
+  tab.type("Distance to mark", distance)
+  tab.click("Mark")
+}
+
+pub fn cut(tab: BrowserTab, length: Str) {
+  tab.type("Length to cut to", length)
+  tab.click("Cut")
+}
+
+pub fn sum(tab: BrowserTab) -> Text { tab.texts(css(".sum")).join("") }
