@@ -5,6 +5,7 @@ import widgets/tooltips
 import ./panels/bench { Bench }
 import ./panels/measure { Measure }
 import ./rules/jobs { Job }
+import ./state/setup
 import ./state/workshop
 
 table Step | label: Str {
@@ -16,6 +17,7 @@ var step = Step.measure
 
 fn open(job: Job) {
   workshop.open(job)
+  setup.reset()
   @step = :measure
 }
 

@@ -6,6 +6,8 @@ import ../scene/camera { Camera, Orbit }
 import ../scene/piece { Conduit, MarkNumbers }
 import ../scene/viewport { Viewport }
 import ../state/workshop
+import ./bend_log { BendLog }
+import ./bender_controls { BenderControls }
 import ./hand_tools { Pencil, Saw }
 import ./notebook
 import ./strip { Strip }
@@ -15,9 +17,11 @@ pub view Bench() {
   <section class="tool laid-flat">
     <PipeButtons/>
     <Strip/>
+    if not workshop.pipe.bends.is_empty() { <BendLog/> }
   </section>
   <div class="controls">
     <Pencil/>
+    <BenderControls/>
     <Saw/>
     <notebook.Measurements/>
     <notebook.Method is_open={false}/>
@@ -63,6 +67,10 @@ action scrap() {
 view PipeButtons() {
   <div class="pipe-buttons">
     <h3><Icon name={icons.ruler}/>"Along the tape"</h3>
+    (total, allowance) = (workshop.pipe.total_degrees(), workshop.sheet.wall.allowance)
+    <span class="badge allowance" class.danger={total > allowance}>
+      "{total}° of {allowance}° allowed"
+    </span>
     <button class="ghost small" disabled={not workshop.can_undo} on.click={workshop.step_back()}>
       <Icon name={icons.undo_2}/>"Undo"
     </button>

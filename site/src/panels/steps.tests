@@ -19,3 +19,14 @@ pub fn cut(tab: BrowserTab, length: Str) {
 }
 
 pub fn sum(tab: BrowserTab) -> Text { tab.texts(css(".sum")).join("") }
+
+pub fn pull(tab: BrowserTab, degrees: Int) {
+  tab.type("Pull, in degrees", "{degrees}")
+  tab.click("Pull")
+}
+
+pub fn bend(tab: BrowserTab, distance: Str, degrees: Int, roll: Int = 0) {
+  mark(tab, distance)
+  tab.type("Roll", "{roll}")
+  pull(tab, degrees)
+}
