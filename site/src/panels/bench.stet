@@ -3,17 +3,19 @@ import icons { Icon }
 import widgets/dialog
 import ../rules/pipe { Pipe }
 import ../scene/camera { Camera, Orbit }
-import ../scene/piece { Conduit, MarkNumbers }
+import ../scene/piece { Conduit, Grid, MarkNumbers }
 import ../scene/viewport { Viewport }
+import ../state/setup
 import ../state/workshop
 import ./bend_log { BendLog }
 import ./bender_controls { BenderControls }
+import ./close_up { CloseUp }
 import ./hand_tools { Pencil, Saw }
 import ./notebook
 import ./strip { Strip }
 
 pub view Bench() {
-  <WholePipe/>
+  if setup.mark is some(mark) { <CloseUp mark={mark}/> } else { <WholePipe/> }
   <section class="tool laid-flat">
     <PipeButtons/>
     <Strip/>
@@ -36,7 +38,10 @@ view WholePipe() {
   live camera = Camera.framing(@orbit, @whole.line)
 
   <Viewport label="The whole pipe" orbit={edit @orbit} home={home}>
-    view picture() { <Conduit camera={@camera} piece={@whole}/> }
+    view picture() {
+      <Grid transform={@camera.plane(@whole.line[0])}/>
+      <Conduit camera={@camera} piece={@whole}/>
+    }
     view overlay() {
       <MarkNumbers camera={@camera} piece={@whole}/>
       <p class="caption">

@@ -1,6 +1,7 @@
 // Lining a mark up in the bender, rolling the pipe and pulling.
 import icons { Icon }
 import ../rules/bender { End, Lineup, Pull, Roll, Symbol, after_springback }
+import ../state/handle
 import ../state/setup
 import ../state/workshop
 
@@ -108,7 +109,7 @@ view Sight() {
 view PullForm() {
   var pull: Pull? = 45
 
-  <form on.submit={if @pull is some(pull) { setup.pull_to(pull) }}>
+  <form on.submit={if @pull is some(pull) { handle.pull_to(pull) }}>
     <div class="setting">
       <span>"Pull to"</span>
       <input

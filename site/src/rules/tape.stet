@@ -28,12 +28,17 @@ pub data Reading { title: Text, legs: List<Leg> }
 pub fn measure(sheet: Sheet, span: Span) -> Reading? {
   all = landmarks(sheet)
   (from, to) = (try all.get(span.from), try all.get(span.to))
-  plumb = vec3(from.at.x, to.at.y, from.at.z)
-  level = vec3(to.at.x, to.at.y, from.at.z)
+
+  // The tape runs at the depth of the point that stands further out, so it stays in the open.
+  depth = max(from.at.z, to.at.z)
+  start = vec3(from.at.x, from.at.y, depth)
+  corner = vec3(from.at.x, to.at.y, depth)
+  finish = vec3(to.at.x, to.at.y, depth)
   legs = [
-    leg(from.at, plumb, if to.at.y > from.at.y { "up" } else { "down" }),
-    leg(plumb, level, "across"),
-    leg(level, to.at, if to.at.z > from.at.z { "out" } else { "in" }),
+    leg(start, corner, if to.at.y > from.at.y { "up" } else { "down" }),
+    leg(corner, finish, "across"),
+    leg(from.at, start, "out"),
+    leg(finish, to.at, "in"),
   ]
   Reading { title: "{from.name} to {to.name}", legs: legs.filter(it => it.from != it.to) }
 }

@@ -46,3 +46,15 @@ pub view MarkNumbers(camera: Camera, piece: Piece, chosen: Sixteenths? = none) {
     </Over>
   }
 }
+
+// Six-inch squares, which show the eye which way the pipe leaves their plane.
+pub view Grid(transform: Str) {
+  lines = List.filled_by(61, i => "M{i * 6 - 180} -180v360M-180 {i * 6 - 180}h360")
+
+  <path
+    d={lines.join("")}
+    transform={transform}
+    stroke="#86b9ff20"
+    vector-effect="non-scaling-stroke"
+  />
+}

@@ -71,3 +71,8 @@ pub view Over(spot: Spot, children: view()) {
     </div>
   }
 }
+
+// The nearest spot where a control is wholly inside the picture.
+pub fn within_reach(spot: Spot) -> Spot {
+  Spot { x: spot.x.clamp(25.0, picture_width - 25.0), y: spot.y.clamp(25.0, picture_height - 25.0) }
+}
