@@ -3,6 +3,7 @@ import widgets/tabs
 import widgets/toasts
 import widgets/tooltips
 import ./panels/bench { Bench }
+import ./panels/fit { Fit }
 import ./panels/measure { Measure }
 import ./rules/jobs { Job }
 import ./state/setup
@@ -11,6 +12,7 @@ import ./state/workshop
 table Step | label: Str {
   measure  | "Measure"
   bend     | "Mark & bend"
+  fit      | "Trial fit"
 }
 
 var step = Step.measure
@@ -50,7 +52,8 @@ view Page() {
       <tabs.Panel id="steps" class="stage" key={workshop.job}>
         match @step {
           :measure => <Measure on.done={@step = :bend}/>
-          :bend => <Bench/>
+          :bend => <Bench on.done={@step = :fit}/>
+          :fit => <Fit on.back={@step = :bend}/>
         }
       </tabs.Panel>
     </main>

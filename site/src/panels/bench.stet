@@ -14,7 +14,7 @@ import ./hand_tools { Pencil, Saw }
 import ./notebook
 import ./strip { Strip }
 
-pub view Bench() {
+pub view Bench(on.done) {
   if setup.mark is some(mark) { <CloseUp mark={mark}/> } else { <WholePipe/> }
   <section class="tool laid-flat">
     <PipeButtons/>
@@ -25,6 +25,7 @@ pub view Bench() {
     <Pencil/>
     <BenderControls/>
     <Saw/>
+    <button class="primary" on.click={on.done()}>"Try it on the wall"</button>
     <notebook.Measurements/>
     <notebook.Method is_open={false}/>
   </div>

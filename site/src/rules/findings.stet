@@ -1,0 +1,59 @@
+// The results of a trial fitting's three checks, in words.
+import ./inches { show, to_sixteenths }
+import ./pipe { Pipe }
+import ./shape { Point }
+import ./trial { Trial }
+import ./wall { Wall }
+import ./fitting
+
+pub data Finding { is_met: Bool, text: Text }
+
+pub fn of(trial: Trial, wall: Wall, pipe: Pipe) -> List<Finding> {
+  [
+    Finding { is_met: trial.arrival.reaches(), text: reach(trial, wall) },
+    Finding { is_met: trial.collisions.is_empty(), text: clearance(trial) },
+    Finding {
+      is_met: trial.is_within_allowance,
+      text: "Bends total {pipe.total_degrees()}°, and {wall.allowance}° is allowed.",
+    },
+  ]
+}
+
+fn reach(trial: Trial, wall: Wall) -> Text {
+  arrival = trial.arrival
+  if arrival.reaches() {
+    gap = arrival.gap.length()
+    return if gap < 1.0 / 16.0 {
+      "Reaches both boxes, dead on."
+    } else {
+      "Reaches both boxes, {show(to_sixteenths(gap))} from dead on."
+    }
+  }
+
+  name = wall.boxes_from(trial.seating.side).1.name
+  var faults = List<Text>()
+  if arrival.gap.length() > fitting.max_gap { faults.extend(offsets(arrival.gap)) }
+  if arrival.skew > fitting.max_skew {
+    faults.push("{arrival.skew.ceil().to_fixed(0)}° out of square")
+  }
+
+  "Misses the {name}: {faults.join(", ")}."
+}
+
+fn offsets(gap: Point) -> List<Text> {
+  parts = [
+    (gap.x, if gap.x > 0.0 { "too far right" } else { "too far left" }),
+    (gap.y, if gap.y > 0.0 { "too high" } else { "too low" }),
+    (gap.z, if gap.z > 0.0 { "too far out" } else { "too far in" }),
+  ]
+  noticeable = parts.filter(part => part.0.abs() >= 0.125)
+  noticeable.map(((distance, words)) => "{show(to_sixteenths(distance))} {words}")
+}
+
+fn clearance(trial: Trial) -> Text {
+  if trial.collisions.is_empty() { return "Clears every obstacle." }
+  hits = trial.collisions
+    .sorted_by(hit => hit.distance)
+    .map(hit => "the {hit.kind.name} about {show(to_sixteenths(hit.distance.round()))}")
+  "Hits {hits.join(" and ")} from the red end."
+}

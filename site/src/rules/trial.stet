@@ -1,0 +1,63 @@
+// What a trial fitting shows: how the pipe was held, what it hit and missed, and why.
+import ./debrief { Fault }
+import ./fitting { Arrival, Seating }
+import ./jobs { Sheet }
+import ./pipe { Pipe }
+import ./repair { Repair }
+import ./shape { Shape }
+import ./wall { Kind, Wall }
+
+// `distance` is in inches from the red end.
+pub data Collision { kind: Kind, distance: F64 }
+
+pub data Debrief { fault: Fault, repair: Repair }
+
+pub data Trial {
+  seating: Seating,
+  arrival: Arrival,
+  collisions: List<Collision>,
+  is_within_allowance: Bool,
+  debrief: Debrief?,
+}
+
+pub fn Trial.passes(self) -> Bool {
+  @arrival.reaches() and @collisions.is_empty() and @is_within_allowance
+}
+
+pub fn run(sheet: Sheet, pipe: Pipe) -> Trial {
+  // The three checks that are shown are all met just when some way of holding the pipe passes.
+  claim result.passes() == fitting.passes(sheet.wall, pipe)
+
+  // Nobody is blamed for a good pipe, or told to make one that wouldn't pass.
+  claim if result.debrief is some(found) {
+    not result.passes() and fitting.passes(sheet.wall, found.repair.pipe)
+  }
+
+  bent = Shape(pipe)
+  fitted = fitting.find_seating(sheet.wall, bent)
+  is_within_allowance = pipe.total_degrees() <= sheet.wall.allowance
+  repaired = if fitted is not none and is_within_allowance {
+    none
+  } else {
+    repair.nearest(sheet, pipe)
+  }
+
+  // A pipe that doesn't fit is held as its repair would be, which is how it was meant to go.
+  seating = fitted else repaired?.seating else Seating { end: :red, side: :left, spin: 0 }
+  Trial {
+    seating,
+    arrival: fitting.arrival(sheet.wall, bent, seating),
+    collisions: collisions(sheet.wall, bent, seating),
+    is_within_allowance,
+    debrief: repaired.map(it => Debrief { fault: debrief.first_fault(pipe, it.pipe), repair: it }),
+  }
+}
+
+fn collisions(wall: Wall, bent: Shape, seating: Seating) -> List<Collision> {
+  claim result.is_empty() == fitting.is_clear(wall, bent, seating)
+
+  place = fitting.placement(wall, bent, seating)
+  wall.obstacles().filter_map(obstacle => {
+    Collision { kind: obstacle.kind, distance: try fitting.first_contact(bent, place, obstacle) }
+  })
+}
