@@ -13,8 +13,6 @@
   --font-size: 15px;
 }
 
-body { background: #121418 }
-
 /* The page is no wider than lets the picture and the pipe under it share the window. */
 .page { max-width: max(68rem, 185dvh - 9rem); margin-inline: auto; padding: 0 20px 32px }
 
@@ -55,6 +53,8 @@ body { background: #121418 }
   letter-spacing: 0.07em;
   text-transform: uppercase;
 }
+.laid-flat { grid-area: pipe }
+.tool table { --background: var(--panel); --row-background: var(--panel); font-size: 0.9rem }
 .tool p { margin: 0 }
 .hint { color: var(--muted-foreground); font-size: 0.85rem }
 .hint b { color: var(--foreground) }
@@ -78,6 +78,7 @@ body { background: #121418 }
   font-weight: 800;
 }
 .mark-number.chosen { background: var(--tape) }
+.mark-number.blamed { outline: 3px solid white; background: #b81f10; color: white }
 .mark-number.beside { translate: -60% 75%; scale: 0.8; box-shadow: 0 1px 4px #0008 }
 
 @media (max-width: 900px) {

@@ -1,6 +1,5 @@
 // The second step: marking, bending and cutting.
 import icons { Icon }
-import widgets/dialog
 import ../rules/pipe { Pipe }
 import ../scene/camera { Camera, Orbit }
 import ../scene/piece { Conduit, Grid, MarkNumbers }
@@ -19,7 +18,7 @@ pub view Bench(on.done) {
   <section class="tool laid-flat">
     <PipeButtons/>
     <Strip/>
-    if not workshop.pipe.bends.is_empty() { <BendLog/> }
+    if not workshop.pipe.bends.is_empty() { <BendLog pipe={workshop.pipe}/> }
   </section>
   <div class="controls">
     <Pencil/>
@@ -56,20 +55,6 @@ view WholePipe() {
   </Viewport>
 }
 
-action scrap() {
-  skip if running
-
-  detail = "You'll get a fresh ten-foot stick. This can't be undone."
-  if await dialog.confirm(
-    "Scrap this pipe?",
-    detail: detail,
-    accept: "Scrap it",
-    is_destructive: true,
-  ) {
-    workshop.scrap()
-  }
-}
-
 view PipeButtons() {
   <div class="pipe-buttons">
     <h3><Icon name={icons.ruler}/>"Along the tape"</h3>
@@ -83,7 +68,11 @@ view PipeButtons() {
     <button class="ghost small" disabled={not workshop.can_redo} on.click={workshop.step_forward()}>
       <Icon name={icons.redo_2}/>"Redo"
     </button>
-    <button class="ghost small" disabled={workshop.pipe == Pipe()} on.click={scrap()}>
+    <button
+      class="ghost small"
+      disabled={workshop.pipe == Pipe()}
+      on.click={await workshop.scrap()}
+    >
       <Icon name={icons.trash_2}/>"New stick"
     </button>
   </div>

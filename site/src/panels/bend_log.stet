@@ -1,16 +1,16 @@
-// The table of the bends that have been made.
+// The table of a pipe's bends.
 import fields
 import extra/data_table
 import ../rules/bender { Bend }
 import ../rules/inches
-import ../state/workshop
+import ../rules/pipe { Pipe }
 
 data Entry { mark: Text, lineup: Text, roll: Text, pulled: Text, kept: Text }
 Entry is fields.Fields
 
-fn entry_for(bend: Bend) -> Entry {
+fn entry_for(pipe: Pipe, bend: Bend) -> Entry {
   Entry {
-    mark: "{workshop.pipe.number_of(bend.mark)} at {inches.show(bend.mark)}",
+    mark: "{pipe.number_of(bend.mark)} at {inches.show(bend.mark)}",
     lineup: "{bend.lineup.symbol.label}, hook to {bend.lineup.hook.name} end",
     roll: "{bend.roll}°",
     pulled: "{bend.pull}°",
@@ -18,7 +18,7 @@ fn entry_for(bend: Bend) -> Entry {
   }
 }
 
-pub view BendLog() {
+pub view BendLog(pipe: Pipe) {
   live columns = [
     data_table.column("mark", "Mark", sortable: false),
     data_table.column("lineup", "Lined up", sortable: false),
@@ -27,7 +27,7 @@ pub view BendLog() {
     data_table.column("kept", "Kept", sortable: false, numeric: true),
   ]
   live table = data_table.table(
-    workshop.pipe.bends.map(bend => entry_for(bend)),
+    pipe.bends.map(bend => entry_for(pipe, bend)),
     entry => entry.mark,
     @columns,
     is_paged: false,

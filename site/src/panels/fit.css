@@ -3,3 +3,5 @@
 .findings li { display: flex; gap: 8px; margin: 0 }
 .findings span { flex: none; color: var(--bad) }
 .verdict.met, .findings .met span { color: var(--good) }
+
+.key { width: 1.6rem; border-top: 3px dashed var(--good) }

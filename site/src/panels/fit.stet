@@ -1,8 +1,11 @@
 // The third step: holding the pipe up to the wall.
 import icons { Icon }
 import ../rules/findings
+import ../rules/inches { show }
 import ../rules/trial
 import ../state/workshop
+import ./bend_log { BendLog }
+import ./debrief_card { DebriefCard }
 import ./fitted_wall { FittedWall }
 
 pub view Fit(on.back) {
@@ -26,6 +29,16 @@ pub view Fit(on.back) {
         }
       </ul>
     </section>
+    if @tried.debrief is some(debrief) { <DebriefCard debrief={debrief} on.restart={on.back()}/> }
     <button class.primary={not @tried.passes()} on.click={on.back()}>"Back to the bench"</button>
   </div>
+  <section class="tool laid-flat">
+    if @tried.debrief?.repair.pipe is some(repaired) {
+      <h3><span class="key"></span>"A pipe that would pass, cut to {show(repaired.length)}"</h3>
+      <BendLog pipe={repaired}/>
+    } else {
+      <h3>"Your pipe, cut to {show(workshop.pipe.length)}"</h3>
+      <BendLog pipe={workshop.pipe}/>
+    }
+  </section>
 }

@@ -44,7 +44,7 @@ test "a stub with no take-up deducted misses the box" {
   tab = open_bench()
   bend(tab, "12 3/8", 93)
   cut(tab, "46")
-  expect findings_on(tab)[0] == `Misses the outlet box: 5" too far left, 5" too low.`
+  expect findings_on(tab)[0] == `Misses the outlet box: 5" short, 5" too low.`
   expect tab.texts(css(".trouble")) == ["Missed"] and tab.is_visible("It doesn't pass yet.")
 }
 

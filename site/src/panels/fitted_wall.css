@@ -1,4 +1,5 @@
 .shadow { fill: none; stroke: black }
+.repaired { fill: none; stroke: #1fe08a; stroke-width: 4; stroke-dasharray: 10 6; filter: drop-shadow(0 0 1px #032) }
 .miss { fill: none; stroke: #d0200f; stroke-width: 3; stroke-dasharray: 6 4 }
 
 .trouble { background: #b81f10; color: white }

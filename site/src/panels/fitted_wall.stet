@@ -16,6 +16,11 @@ pub view FittedWall(trial: Trial) {
   live camera = room.camera_for(@orbit)
   live wall = workshop.sheet.wall
   live held = hung.hang(@wall, workshop.pipe, trial.seating)
+  live repaired_runs = match trial.debrief?.repair {
+    some(repair) => hung.departures(hung.hang(@wall, repair.pipe, repair.seating), @held)
+    none => []
+  }
+
   live target = @wall.boxes_from(trial.seating.side).1.knockout
 
   <Viewport label="The pipe, held up to the wall" orbit={edit @orbit} home={room.home}>
@@ -30,6 +35,9 @@ pub view FittedWall(trial: Trial) {
         }
       </room.Backdrop>
       <PipeAmongFixtures camera={@camera} held={@held}/>
+      for i, run in @repaired_runs key i {
+        <polyline class="repaired" points={@camera.outline(run)}/>
+      }
       if trial.passes() {
         <polyline class="current" points={@camera.outline(@held.line)}/>
       } else if not trial.arrival.reaches() {
@@ -39,7 +47,7 @@ pub view FittedWall(trial: Trial) {
       }
     }
     view overlay() {
-      <MarkNumbers camera={@camera} piece={@held}/>
+      <MarkNumbers camera={@camera} piece={@held} blamed={trial.debrief?.fault.blamed()?.mark}/>
       <Collisions camera={@camera} trial={trial}/>
       if not trial.arrival.reaches() {
         <Over spot={@camera.project(@target)}><span class="tag trouble below">"Missed"</span></Over>

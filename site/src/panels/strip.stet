@@ -21,6 +21,7 @@ pub view Strip() {
     <div class="strip">
       <div
         class="stick"
+        role="presentation"
         on.pointermove={@hovered = place_under(event)}
         on.pointerleave={@hovered = none}
         on.click={setup.pencil(place_under(event))}

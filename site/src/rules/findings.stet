@@ -30,18 +30,24 @@ fn reach(trial: Trial, wall: Wall) -> Text {
     }
   }
 
-  name = wall.boxes_from(trial.seating.side).1.name
+  target = wall.boxes_from(trial.seating.side).1
   var faults = List<Text>()
-  if arrival.gap.length() > fitting.max_gap { faults.extend(offsets(arrival.gap)) }
+  if arrival.gap.length() > fitting.max_gap {
+    faults.extend(offsets(arrival.gap, shape.heading(target.exit())))
+  }
+
   if arrival.skew > fitting.max_skew {
     faults.push("{arrival.skew.ceil().to_fixed(0)}° out of square")
   }
 
-  "Misses the {name}: {faults.join(", ")}."
+  "Misses the {target.name}: {faults.join(", ")}."
 }
 
-fn offsets(gap: Point) -> List<Text> {
+fn offsets(miss: Point, knockout_facing: Point) -> List<Text> {
+  shortfall = miss.dot(knockout_facing)
+  gap = miss - knockout_facing * shortfall
   parts = [
+    (shortfall, if shortfall > 0.0 { "short" } else { "too long" }),
     (gap.x, if gap.x > 0.0 { "too far right" } else { "too far left" }),
     (gap.y, if gap.y > 0.0 { "too high" } else { "too low" }),
     (gap.z, if gap.z > 0.0 { "too far out" } else { "too far in" }),

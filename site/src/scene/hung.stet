@@ -40,3 +40,8 @@ pub fn is_behind(solid: Solid, point: Point, eye: Point) -> Bool {
 
   solid.distance_to(sighted) < pipe_radius
 }
+
+// The stretches of one pipe that don't lie along another.
+pub fn departures(one: Piece, other: Piece) -> List<List<Point>> {
+  runs(one.line, point => other.line.all(near => (near - point).length() > pipe_radius))
+}

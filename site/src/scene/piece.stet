@@ -37,10 +37,20 @@ pub view Conduit(camera: Camera, piece: Piece) {
   }
 }
 
-pub view MarkNumbers(camera: Camera, piece: Piece, chosen: Sixteenths? = none) {
+pub view MarkNumbers(
+  camera: Camera,
+  piece: Piece,
+  chosen: Sixteenths? = none,
+  blamed: Sixteenths? = none,
+) {
   for i, ring in piece.rings key ring.mark {
     <Over spot={camera.project(ring.points[0])}>
-      <span class="mark-number beside" class.chosen={chosen == ring.mark} aria-hidden="true">
+      <span
+        class="mark-number beside"
+        class.chosen={chosen == ring.mark}
+        class.blamed={blamed == ring.mark}
+        aria-hidden="true"
+      >
         "{i + 1}"
       </span>
     </Over>

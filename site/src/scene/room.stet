@@ -4,7 +4,7 @@ import ../rules/shape { Point }
 import ../rules/wall { Kind, Obstacle, Solid, Wall, WallBox, height, width }
 import ./camera { Camera, Orbit }
 
-pub const home = Orbit { yaw: -14.0, pitch: 18.0 }
+pub const home = Orbit { yaw: -14.0, pitch: 24.0 }
 
 pub fn camera_for(orbit: Orbit) -> Camera { Camera(orbit, vec3(width / 2.0, 19.6, 0.0), 11.4) }
 

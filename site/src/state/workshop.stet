@@ -1,6 +1,7 @@
 // The job that's open, and the work that's been done on every job.
 import storage
 import extra/undo
+import widgets/dialog
 import widgets/toasts
 import ../rules/pipe { Pipe, Refusal }
 import ../rules/jobs { Job }
@@ -56,11 +57,30 @@ pub fn step_forward() {
   if @history.redo(edit later) { keep(later) }
 }
 
-// What goes in the scrap bin stays there.
-pub fn scrap() {
+// Asks whether to swap the pipe for a new stick, with this many of its bends made again.
+pub fn scrap(keeping: Int = 0) -> ignorable Bool {
+  doomed = copy @pipe
+  fresh = Pipe.with_bends(doomed.bends[..keeping]) else Pipe()
+  stick = if keeping == 0 {
+    ""
+  } else {
+    ", with {keeping.with_noun("good bend", "good bends")} made again"
+  }
+
+  detail = "You'll get a fresh ten-foot stick{stick}. This can't be undone."
+  is_sure = await dialog.confirm(
+    "Scrap this pipe?",
+    detail: detail,
+    accept: "Scrap it",
+    is_destructive: true,
+  )
+
+  // Another tab may have changed the pipe while the question was open.
+  if not is_sure or @pipe != doomed { return false }
   @history.clear()
   @saved.change(it => it.scrapped += 1)
-  keep(Pipe())
+  keep(fresh)
+  true
 }
 
 fn keep(kept: Pipe) {
