@@ -4,6 +4,7 @@ import widgets/toasts
 import widgets/tooltips
 import ./panels/bench { Bench }
 import ./panels/fit { Fit }
+import ./panels/job_picker { JobPicker, Tally }
 import ./panels/measure { Measure }
 import ./rules/jobs { Job }
 import ./state/setup
@@ -27,11 +28,8 @@ view Page() {
   <div class="page dark">
     <header class="masthead">
       <h1>"Conduit " <span>"Bending Bench"</span></h1>
-      <nav aria-label="Jobs">
-        for choice in Job.all {
-          <button aria-label={choice.title} on.click={open(choice)}>"{choice.number()}"</button>
-        }
-      </nav>
+      <Tally/>
+      <JobPicker on.pick={open(value)}/>
     </header>
     <main>
       <div class="job-bar">
@@ -53,7 +51,7 @@ view Page() {
         match @step {
           :measure => <Measure on.done={@step = :bend}/>
           :bend => <Bench on.done={@step = :fit}/>
-          :fit => <Fit on.back={@step = :bend}/>
+          :fit => <Fit on.back={@step = :bend} on.next={open(value)}/>
         }
       </tabs.Panel>
     </main>

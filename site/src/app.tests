@@ -1,5 +1,7 @@
 import test_tabs { css, open_tab }
 
+import ./panels/steps { bend, cut, mark, open_bench }
+
 with test_tabs
 
 test "each job has its own wall" {
@@ -9,4 +11,19 @@ test "each job has its own wall" {
   tab.click("Three-bend saddle")
   expect tab.texts(css("h2")) == ["Job 4: Three-bend saddle"]
   expect tab.count(css(".fixture.drain")) == 1 and tab.count(css(".fixture.panel")) == 0
+}
+
+test "passes and scrap are counted once, and remembered" {
+  tab = open_bench()
+  cut(tab, "10")
+  tab.click("Trial fit")
+  tab.click("Start a new stick")
+  tab.click("Scrap it")
+  expect tab.texts(css(".tally")) == ["0 of 8 jobs passed · 1 stick scrapped"]
+  bend(tab, "7 3/8", 93)
+  cut(tab, "46")
+  for name in ["Trial fit", "Mark & bend", "Trial fit", "Next job: Offset"] { tab.click(name) }
+  tab.reload()
+  expect tab.texts(css(".tally")) == ["1 of 8 jobs passed · 1 stick scrapped"]
+  expect tab.is_visible("Stub-up, passed") and tab.is_visible("Job 2: Offset")
 }

@@ -2,14 +2,21 @@
 import icons { Icon }
 import ../rules/findings
 import ../rules/inches { show }
+import ../rules/jobs { Job }
 import ../rules/trial
 import ../state/workshop
 import ./bend_log { BendLog }
 import ./debrief_card { DebriefCard }
 import ./fitted_wall { FittedWall }
 
-pub view Fit(on.back) {
+pub view Fit(on.back, on.next: Job) {
   live tried = trial.run(workshop.sheet, workshop.pipe)
+
+  task sign_off {
+    run while @tried.passes()
+
+    workshop.record_pass()
+  }
 
   <FittedWall trial={@tried}/>
   <div class="controls">
@@ -30,6 +37,9 @@ pub view Fit(on.back) {
       </ul>
     </section>
     if @tried.debrief is some(debrief) { <DebriefCard debrief={debrief} on.restart={on.back()}/> }
+    if @tried.passes() and workshop.job.next() is some(next) {
+      <button class="primary" on.click={on.next(next)}>"Next job: {next.title}"</button>
+    }
     <button class.primary={not @tried.passes()} on.click={on.back()}>"Back to the bench"</button>
   </div>
   <section class="tool laid-flat">

@@ -4,7 +4,7 @@ import ./jobs { Job }
 import ./pipe { Pipe }
 import ./tape { Span }
 
-pub data Work { pipe: Pipe = Pipe(), spans: List<Span> = [] }
+pub data Work { pipe: Pipe = Pipe(), spans: List<Span> = [], has_passed: Bool = false }
 pub Work is Json
 
 // The newest measurement goes last, and replaces any other between the same two points.

@@ -34,6 +34,12 @@ pub fn note(span: Span) {
   @saved.change(it => it.update(current, entry => entry.note(span)))
 }
 
+pub fn record_pass() {
+  current = @job
+  if @book.work_on(current).has_passed { return }
+  @saved.change(it => it.update(current, entry => entry.has_passed = true))
+}
+
 // Does something to the pipe, as one step to undo. If it's refused, this says why and returns
 // false.
 pub fn work(step: fn(edit Pipe) fails Refusal) -> ignorable Bool {
