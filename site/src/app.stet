@@ -1,9 +1,12 @@
+import icons { Icon }
 import widgets/dialog
+import widgets/shortcuts
 import widgets/tabs
 import widgets/toasts
 import widgets/tooltips
 import ./panels/bench { Bench }
 import ./panels/fit { Fit }
+import ./panels/help { Help, Shortcut }
 import ./panels/job_picker { JobPicker, Tally }
 import ./panels/measure { Measure }
 import ./rules/jobs { Job }
@@ -17,6 +20,7 @@ table Step | label: Str {
 }
 
 var step = Step.measure
+var shows_help = false
 
 fn open(job: Job) {
   workshop.open(job)
@@ -24,12 +28,33 @@ fn open(job: Job) {
   @step = :measure
 }
 
+fn run(shortcut: Shortcut) {
+  match shortcut {
+    :measure => @step = :measure
+    :bend => @step = :bend
+    :fit => @step = :fit
+    // The pipe is out of sight while the wall is being measured.
+    :undo | :redo if @step == :measure => {}
+    :undo => workshop.step_back()
+    :redo => workshop.step_forward()
+    :help => @shows_help = true
+  }
+}
+
 view Page() {
-  <div class="page dark">
+  var listener = shortcuts.Listener()
+
+  <div
+    class="page dark"
+    on.keydown={if @listener.press(event, help.commands) is some(shortcut) { run(shortcut) }}
+  >
     <header class="masthead">
       <h1>"Conduit " <span>"Bending Bench"</span></h1>
       <Tally/>
       <JobPicker on.pick={open(value)}/>
+      <button class="ghost icon" aria-label="Help" on.click={@shows_help = true}>
+        <Icon name={icons.circle_question_mark}/>
+      </button>
     </header>
     <main>
       <div class="job-bar">
@@ -55,6 +80,7 @@ view Page() {
         }
       </tabs.Panel>
     </main>
+    if @shows_help { <Help on.close={@shows_help = false}/> }
     <dialog.ConfirmDialog/>
     <toasts.ToastList/>
     <tooltips.Tooltips/>

@@ -27,3 +27,16 @@ test "passes and scrap are counted once, and remembered" {
   expect tab.texts(css(".tally")) == ["1 of 8 jobs passed · 1 stick scrapped"]
   expect tab.is_visible("Stub-up, passed") and tab.is_visible("Job 2: Offset")
 }
+
+test "the keys on the help sheet work" {
+  tab = open_tab("/")
+  tab.press("?")
+  tab.click("Got it")
+  tab.press("b")
+  mark(tab, "10")
+  expect tab.is_visible(`Mark 1 at 10"`)
+  tab.press("ctrl+z")
+  expect not tab.is_visible(`Mark 1 at 10"`)
+  tab.press("m")
+  expect tab.is_visible("Go to the bench")
+}
