@@ -85,5 +85,6 @@
   .page { padding-inline: 10px }
   .masthead h1 { font-size: 1rem }
   .job-bar { grid-template-columns: minmax(0, 1fr) }
+  .laid-flat { order: 1 }
   .stage { display: flex; flex-direction: column; align-items: stretch }
 }

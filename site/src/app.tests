@@ -40,3 +40,13 @@ test "the keys on the help sheet work" {
   tab.press("m")
   expect tab.is_visible("Go to the bench")
 }
+
+test "every step fits on a phone" {
+  tab = open_bench()
+  tab.resize(360, 740)
+  bend(tab, "12", 93)
+  for name in ["Measure", "Mark & bend", "Trial fit"] {
+    tab.click(name)
+    expect not tab.overflows_horizontally(css("html"))
+  }
+}

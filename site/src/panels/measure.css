@@ -1,3 +1,7 @@
+.route { fill: none; stroke: #1d5fbf; stroke-width: 5; stroke-linecap: round; stroke-dasharray: 0 10 }
+.introduction { display: grid; grid-template-columns: repeat(auto-fit, minmax(12rem, 1fr)); gap: 10px }
+.introduction section { align-content: start }
+
 .blade-edge { stroke: #0006; stroke-width: 11; stroke-linecap: square }
 .blade { stroke: var(--tape); stroke-width: 9; stroke-linecap: square }
 .blade-ticks { stroke: var(--ink); stroke-width: 5 }

@@ -1,6 +1,11 @@
 // The first step: running a tape between two points on the wall.
+import icons { Icon }
+import ../rules/fitting
+import ../rules/jobs { Sheet }
+import ../rules/shape { Point, Shape }
 import ../rules/tape { Reading, Span }
 import ../scene/camera { Camera }
+import ../scene/hung
 import ../scene/room
 import ../scene/viewport { Over, Viewport }
 import ../state/workshop
@@ -10,6 +15,7 @@ pub view Measure(on.done) {
   var orbit = room.home
   var hooked_on: Size? = none
   live camera = room.camera_for(@orbit)
+  live route = suggested_route(workshop.sheet)
   live shown = if @hooked_on is none { workshop.readings.last() } else { none }
 
   fn touch(landmark: Size) {
@@ -23,9 +29,20 @@ pub view Measure(on.done) {
     view picture() {
       <room.Backdrop camera={@camera} wall={workshop.sheet.wall}/>
       <room.Fixtures camera={@camera} wall={workshop.sheet.wall}/>
+      <polyline class="route" points={@camera.outline(@route)}/>
       if @shown is some(reading) { <Blade camera={@camera} reading={reading}/> }
     }
     view overlay() {
+      for box in [workshop.sheet.wall.left, workshop.sheet.wall.right] key box.name {
+        middle = box.knockout - shape.heading(box.exit()) * 2.0
+        <Over
+          spot={@camera.project(
+            middle + shape.y_axis * (if box.facing == :up { -4.2 } else { 4.2 })
+          )}
+        >
+          <span class="tag wide-only">{box.name}</span>
+        </Over>
+      }
       for i, leg in (@shown?.legs else []) key i {
         <Over spot={@camera.project(leg.from.mix(leg.to, 0.5))}>
           <span
@@ -73,6 +90,35 @@ pub view Measure(on.done) {
       </button>
     </section>
     <notebook.Method is_open={true}/>
+  </div>
+  <Introduction/>
+}
+
+fn suggested_route(sheet: Sheet) -> List<Point> {
+  seating = fitting.find_seating(sheet.wall, Shape(sheet.example)) else return []
+  hung.hang(sheet.wall, sheet.example, seating).line
+}
+
+view Introduction() {
+  <div class="laid-flat introduction">
+    <section class="tool">
+      <h3><Icon name={icons.ruler}/>"1. Measure"</h3>
+      <p class="hint">
+        "Join the two boxes with one pipe. The dotted line is one way, but any shape that fits will pass."
+      </p>
+    </section>
+    <section class="tool">
+      <h3><Icon name={icons.spline}/>"2. Mark & bend"</h3>
+      <p class="hint">
+        "Pencil a mark, line it up, roll the pipe and pull the handle. Then cut it to length."
+      </p>
+    </section>
+    <section class="tool">
+      <h3><Icon name={icons.hard_hat}/>"3. Trial fit"</h3>
+      <p class="hint">
+        "Hold it to the wall. If it hits or misses, you'll learn which mark or bend did it."
+      </p>
+    </section>
   </div>
 }
 
