@@ -50,3 +50,45 @@ test "every step fits on a phone" {
     expect not tab.overflows_horizontally(css("html"))
   }
 }
+
+test "the last job passes when it's done as its worked answer says" {
+  set_time_limit(120s)
+  tab = open_bench("The home run")
+  bend(tab, "11 3/8", 93)
+  for (distance, symbol, hook, roll, pull) in [
+    ("40 5/8", "Notch", "Red end", "90", 48),
+    ("33 1/8", "Arrow", "Far end", "270", 24),
+    ("48 1/8", "Arrow", "Red end", "270", 24),
+    ("67 9/16", "Star", "Far end", "0", 93),
+  ] {
+    mark(tab, distance)
+    tab.click(symbol)
+    tab.click(hook)
+    tab.type("Roll", roll)
+    steps.pull(tab, pull)
+  }
+
+  cut(tab, "77 1/8")
+  tab.click("Trial fit")
+  expect tab.is_visible("It passes.") and tab.has_text(css(".findings"), "Bends total 272°")
+}
+
+test "clicking and typing at random never breaks the page" {
+  set_time_limit(120s)
+  tab = open_bench(each("Stub-up", "Three-bend saddle"))
+  bend(tab, "20", 47)
+  tab.run_random_steps(60)
+}
+
+test "a saved pipe whose curve runs off its end is set aside" {
+  tab = open_bench()
+  bend(tab, "7", 93)
+  cut(tab, "40")
+  tab.store(:local, "logbook", (tab.stored(:local, "logbook") else "").replace("640", "160"))
+
+  // An open tab keeps the last pipe that it could read, and a fresh one starts over.
+  expect steps.sum(tab).ends_with(`= 40"`)
+  tab.reload()
+  tab.click("Mark & bend")
+  expect steps.sum(tab) == `120" straight = 120"`
+}

@@ -73,8 +73,8 @@ view RollRow() {
       type="range"
       aria-label="Roll"
       min="0"
-      max="355"
-      step="5"
+      max={360 - bender.roll_step}
+      step={bender.roll_step}
       value={setup.roll}
       on.input={setup.roll_to(value)}
     />

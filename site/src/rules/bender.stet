@@ -20,6 +20,9 @@ pub type Pull = Int where 0 <= it <= max_pull, "Pull from 0° to 100°, in whole
 // How far the pipe is turned in the bender, in degrees clockwise as seen from its red end.
 pub type Roll = Int where 0 <= it < 360, "Roll from 0° to 359°, in whole degrees."
 
+// The bench sets a roll in steps of this many degrees, so a debrief mustn't ask for a finer one.
+pub const roll_step = 5
+
 // Every length is measured from the red end, and the saw shortens the far end.
 pub type End = red | far
 pub End is Json

@@ -76,3 +76,8 @@ test "whatever is bent, there's a repair that passes" (job: Job, bends: List<Ben
   found = repair.nearest(job.sheet(), pipe) else panic("there's no repair")
   expect fitting.passes(job.sheet().wall, found.pipe)
 }
+
+test "the roll that's asked for is one that the bench can be set to" {
+  made = piece([bend("13 3/8", 91), bend("24 13/16", 31, roll: 45)])
+  expect fault_in(:kick, made) is :wrong(:roll, _, wanted) and wanted.roll % bender.roll_step == 0
+}

@@ -84,6 +84,14 @@ pub fn Pipe.bend(edit self, bend: Bend) {
   claim @length == old @length and @marks == old @marks
   claim every other in old @bends { other.mark == bend.mark or @bends.has(other) }
 
+  // A first bend at a mark is never refused if there's straight pipe for it.
+  spec is_on_pipe = 0 <= bend.start() and bend.end() <= to_ticks(old @length)
+  spec has_room = every other in old @bends {
+    other.mark != bend.mark and (other.end() <= bend.start() or bend.end() <= other.start())
+  }
+
+  claim if (old @marks).has(bend.mark) and bend.pull > 1 and is_on_pipe and has_room { succeeds }
+
   if not @marks.has(bend.mark) { fail Refusal.no_mark }
   var others = copy @bends
   if @bends.find_where(other => other.mark == bend.mark) is some(index) {

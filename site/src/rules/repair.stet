@@ -161,7 +161,7 @@ fn variations(bend: Bend, usual_lineup: Lineup?) -> List<Bend> {
     changed.push(Bend { ..bend, pull: bender.pull_for(degrees) })
   }
 
-  for roll in 0..360 { changed.push(Bend { ..bend, roll }) }
+  for roll in 0..360 by bender.roll_step { changed.push(Bend { ..bend, roll }) }
   for move in -furthest_move..=furthest_move {
     if Sixteenths.of(bend.mark + move) is some(mark) { changed.push(Bend { ..bend, mark }) }
   }

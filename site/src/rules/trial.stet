@@ -30,7 +30,7 @@ pub fn run(sheet: Sheet, pipe: Pipe) -> Trial {
 
   // Nobody is blamed for a good pipe, or told to make one that wouldn't pass.
   claim if result.debrief is some(found) {
-    not result.passes() and fitting.passes(sheet.wall, found.repair.pipe)
+    not result.passes() and found.repair.works_on(sheet.wall)
   }
 
   bent = Shape(pipe)
@@ -56,6 +56,7 @@ pub fn run(sheet: Sheet, pipe: Pipe) -> Trial {
 fn collisions(wall: Wall, bent: Shape, seating: Seating) -> List<Collision> {
   claim result.is_empty() == fitting.is_clear(wall, bent, seating)
 
+  if fitting.is_clear(wall, bent, seating) { return [] }
   place = fitting.placement(wall, bent, seating)
   wall.obstacles().filter_map(obstacle => {
     Collision { kind: obstacle.kind, distance: try fitting.first_contact(bent, place, obstacle) }
