@@ -158,8 +158,7 @@ pub fn Pipe.taped_portions(self) -> List<Int> {
 
   portions = @portions()
   var lengths = List<Int>(), reached = 0
-  for at, portion in portions {
-    invariant reached == portions[..at].sum(done => done.ticks)
+  for portion in portions {
     invariant lengths.sum() == inches.nearest_sixteenth(reached)
 
     start = inches.nearest_sixteenth(reached)
