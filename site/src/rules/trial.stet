@@ -33,6 +33,10 @@ pub fn run(sheet: Sheet, pipe: Pipe) -> Trial {
     not result.passes() and found.repair.works_on(sheet.wall)
   }
 
+  claim if result.debrief is some(found) {
+    found.fault == debrief.first_fault(pipe, found.repair.pipe)
+  }
+
   bent = Shape(pipe)
   fitted = fitting.find_seating(sheet.wall, bent)
   is_within_allowance = pipe.total_degrees() <= sheet.wall.allowance
