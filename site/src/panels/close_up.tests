@@ -48,3 +48,13 @@ test "a shaky click on the edge of the grip bends nothing" {
   tab.pointer_up()
   expect tab.is_visible("not bent yet") and tab.count(css(".toast")) == 0
 }
+
+test "a touch that the browser takes over bends nothing" {
+  tab = open_bench()
+  mark(tab, "10")
+  tab.finger_down(css(".grip"), 18.0, 18.0)
+  tab.finger_move(css(".scene"), 500.0, 40.0)
+  expect tab.is_visible("will spring back to 29°")
+  tab.cancel_touch()
+  expect tab.is_visible("not bent yet")
+}

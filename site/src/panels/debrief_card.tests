@@ -29,7 +29,10 @@ test "a bend is named by its mark, even after one that wasn't used" {
   tab = open_bench()
   mark(tab, "2")
   bend(tab, "7 3/8", 85)
-  expect read_debrief(tab)[0] == "Bend 2 is 8° under."
+  expect read_debrief(tab)[..2] == [
+    "Bend 2 is 8° under.",
+    "You pulled to 85°, and it sprang back to 82°. Pull to 93° to keep 90°.",
+  ]
   expect tab.texts(css(".mark-number.blamed")) == ["2"]
 }
 

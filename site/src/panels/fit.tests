@@ -64,3 +64,18 @@ test "a pipe that fits but is over the allowance doesn't pass" {
   expect tab.texts(css(".findings li:not(.met)")) == ["Bends total 120°, and 100° is allowed."]
   expect tab.is_visible("It doesn't pass yet.")
 }
+
+// The curve starts 31 5/16 inches after the first one ends, and the run needs 30 11/16.
+test "a miss says which way it's off, and by how much" {
+  tab = open_bench("Back-to-back")
+  bend(tab, "11 3/8", 93)
+  bend(tab, "50", 93)
+  cut(tab, "64 5/8")
+  expect findings_on(tab)[0] == `Misses the switch box: 5/8" too far right.`
+}
+
+test "a stub of 82 degrees is 8 out of square" {
+  tab = open_bench()
+  bend(tab, "7 3/8", 85)
+  expect findings_on(tab)[0].ends_with("too low, 8° out of square.")
+}

@@ -74,3 +74,10 @@ test "a pipe can't go through the floor" {
 
   expect not passes(low, stub())
 }
+
+// Two degrees put the long leg's end an inch out, but the short leg's by less than half of one.
+test "a pipe that only fits with its far end seated still passes" {
+  open_stub = piece([bend("7 3/8", 91)], cut: "45 5/8")
+  expect find_seating(corner, Shape(open_stub))?.end == :far
+  expect passes(corner, open_stub)
+}
