@@ -1,0 +1,55 @@
+import ./advice
+import ./bender { Bend, Lineup }
+import ./helpers { bend, length, piece }
+import ./jobs { Job }
+
+const on_star = Lineup { symbol: :star, hook: :far }
+
+// The debrief's headline, and the pipe that it draws.
+fn told(job: Job, pipe: Pipe) -> (Text, Pipe) {
+  found = run(job.sheet(), pipe).debrief else panic("there's no debrief")
+  (advice.of(found, pipe).headline, found.repair.pipe)
+}
+
+fn answer(job: Job) -> Pipe { job.sheet().example }
+
+test "a back-to-back with its take-up forgotten is blamed on mark 1" {
+  made = piece([bend("16 3/8", 93), bend("54 7/16", 93, lineup: on_star)], cut: "64")
+  expect told(:back_to_back, made)
+    == (`Mark 1 is 5" too far from the red end.`, answer(:back_to_back))
+}
+
+test "a home run with its first hook turned round is blamed on that lineup" {
+  var bends = answer(:home_run).bends
+  bends[0].lineup.hook = :far
+  expect told(:home_run, piece(bends, cut: "77 1/8"))
+    == ("Mark 1 was lined up wrong.", answer(:home_run))
+}
+
+test "a home run with its last mark too far along is blamed on mark 5" {
+  var bends = answer(:home_run).bends
+  bends[4].mark = length("69 9/16")
+  expect told(:home_run, piece(bends, cut: "77 1/8"))
+    == (`Mark 5 is 2" too far from the red end.`, answer(:home_run))
+}
+
+test "a saddle with its center mark too far along is blamed on mark 2" {
+  var bends = answer(:saddle).bends
+  bends[1].mark = length("26 9/16")
+  expect told(:saddle, piece(bends, cut: "55 1/8"))
+    == (`Mark 2 is 2" too far from the red end.`, answer(:saddle))
+}
+
+test "a mark that slipped past the next bend is blamed, and not the bend that it passed" {
+  var bends = answer(:saddle).bends
+  bends[1].mark = length("36 9/16")
+  expect told(:saddle, piece(bends, cut: "55 1/8"))
+    == (`Mark 3 is 12" too far from the red end.`, answer(:saddle))
+}
+
+test "an offset of 45s is mended as an offset of 45s" {
+  made = piece([bend("10", 47), bend("22", 47, roll: 180)], cut: "56 1/4")
+  (headline, drawn) = told(:offset, made)
+  expect headline.starts_with("Mark 2 is") and headline.ends_with("too far from the red end.")
+  expect drawn.bends == [made.bends[0], Bend { ..made.bends[1], mark: drawn.bends[1].mark }]
+}
