@@ -30,6 +30,11 @@ pub fn first_fault(made: Pipe, repaired: Pipe) -> Fault {
     }
   }
 
+  // If the repair only swaps one bend for another, a bend that it keeps is never blamed.
+  spec dropped = made.bends.filter(bend => not repaired.bends.has(bend))
+  spec added = repaired.bends.filter(bend => not made.bends.has(bend))
+  claim if dropped.size == 1 and added.size == 1 { result.blamed() == dropped[0] }
+
   claim (result is :cut(_)) == (made.bends == repaired.bends)
 
   shared = repair.shared_count(made.bends, repaired.bends)

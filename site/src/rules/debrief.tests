@@ -1,11 +1,14 @@
-import ./bender { Lineup }
+import ./bender { End, Lineup, Roll, Symbol }
 import ./fitting
 import ./helpers { bend, length, piece }
 import ./jobs { Job }
+import ./wall { Side }
 
-fn fault_in(job: Job, pipe: Pipe) -> Fault {
-  first_fault(pipe, (repair.nearest(job.sheet(), pipe) else panic("there's no repair")).pipe)
+fn repair_of(job: Job, pipe: Pipe) -> Pipe {
+  (repair.nearest(job.sheet(), pipe) else panic("there's no repair")).pipe
 }
+
+fn fault_in(job: Job, pipe: Pipe) -> Fault { first_fault(pipe, repair_of(job, pipe)) }
 
 // What went wrong, and at which mark.
 fn blame(job: Job, pipe: Pipe) -> (Slip, Int)? {
@@ -80,4 +83,92 @@ test "whatever is bent, there's a repair that passes" (job: Job, bends: List<Ben
 test "the roll that's asked for is one that the bench can be set to" {
   made = piece([bend("13 3/8", 91), bend("24 13/16", 31, roll: 45)])
   expect fault_in(:kick, made) is :wrong(:roll, _, wanted) and wanted.roll % bender.roll_step == 0
+}
+
+// A job's worked answer as it's bent from the box on this side, with all of its rolls turned.
+fn worked_answer(job: Job, side: Side, turn: Roll) -> List<Bend> {
+  example = job.sheet().example
+  var bends = copy example.bends
+  if side == :right {
+    bends.reverse()
+    for edit made in bends {
+      made.mark = example.length - made.mark
+      made.lineup.hook = if made.lineup.hook == :far { :red } else { :far }
+      made.roll = (-made.roll).floor_mod(360)
+    }
+  }
+
+  for edit made in bends { made.roll = (made.roll + turn) % 360 }
+  bends
+}
+
+// Plants one slip in a worked answer, by taking that part of bend `i` from `stray`. The pipe is
+// left whole if the saw refuses the cut.
+fn expect_traced(job: Job, answer: [Bend], i: Int, slip: Slip, stray: Bend, cut: Sixteenths) {
+  var bends: List<Bend> = answer
+  match slip {
+    :mark => bends[i].mark = stray.mark
+    :lineup => bends[i].lineup = stray.lineup
+    :roll => bends[i].roll = stray.roll
+    :angle => bends[i].pull = stray.pull
+  }
+
+  // A stub with the other box's mark is also that box's answer with its hook turned round. Only one
+  // of the two can be named, and it's the lineup.
+  is_mirrored = job == :stub and bends[0].mark == job.sheet().example.length - answer[0].mark
+  expected = if is_mirrored { Slip.lineup } else { slip }
+
+  var made = Pipe.with_bends(bends) else return
+  made.cut(cut) catch _ {}
+  drawn = repair_of(job, made)
+
+  // A slip that's slight enough leaves nothing to mend but the length.
+  if drawn.bends == made.bends { return }
+  expect first_fault(made, drawn) is :wrong(named, blamed, _)
+    and (named, blamed) == (expected, bends[i])
+  expect drawn.bends.size == bends.size
+  expect bends.filter(other => not drawn.bends.has(other)) == [bends[i]]
+}
+
+test "any one mark, lineup or pull that's off a worked answer is named, and mended alone" (
+  turn: Roll,
+  stray: Bend,
+  cut: Sixteenths,
+) {
+  for job in Job.all {
+    for side in Side.all {
+      answer = worked_answer(job, side, turn)
+      for i in 0..answer.size {
+        for slip in [Slip.mark, :lineup, :angle] { expect_traced(job, answer, i, slip, stray, cut) }
+      }
+    }
+  }
+}
+
+test "each near miss of a worked answer, and each other lineup, is named and mended alone" {
+  job = each(Job.all)
+  answer = worked_answer(job, each(Side.all), 35)
+  cut = job.sheet().example.length
+  for i, right in answer {
+    for error in [-80, -32, -16, 16, 32, 80] {
+      expect_traced(job, answer, i, :mark, Bend { ..right, mark: right.mark + error }, cut)
+    }
+
+    for error in [-11, -3, -1, 1, 3, 7] {
+      expect_traced(job, answer, i, :angle, Bend { ..right, pull: right.pull + error }, cut)
+    }
+
+    for symbol in Symbol.all {
+      for hook in End.all {
+        expect_traced(
+          job,
+          answer,
+          i,
+          :lineup,
+          Bend { ..right, lineup: Lineup { symbol, hook } },
+          cut,
+        )
+      }
+    }
+  }
 }
