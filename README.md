@@ -34,9 +34,22 @@ Where the brief is silent, the page does this:
 - A pipe *reaches* if, with one end in a box, the other is within 1/2" and 5° of the second knockout.
   Each end is tried in each box, spun in steps of a quarter of a degree.
 - The wall and the floor are obstacles. The boxes and the pipe itself aren't.
-- "First" is counted from the pipe's red end. The debrief looks for a passing pipe that's like yours,
-  and names the first place where the two differ. If either of two bends could be changed to the same
-  effect, it names the later, since the pipe could still have been saved until then.
+
+### What the debrief names
+
+The debrief draws a passing pipe, and names the first of your bends, from the red end, that it
+changes. Putting a slip back to the job's worked answer comes before making up for it somewhere else.
+The worked answer counts with all of its rolls turned by the same amount, and as bent from either box.
+From the other box it's the same pipe end for end, so each mark is measured from the other end and
+each hook is turned round. Whatever length a failed pipe is cut to, the first of these applies:
+
+- If it only needs another length, it's told just that.
+- If its bends are the worked answer's except for one mark, one lineup or one pull, that's named, and
+  the drawn pipe leaves the other bends alone. That holds for a mark that has slipped past another. A
+  stub whose slip could be either its mark or its lineup is told of the lineup.
+- **Any other pipe is offered a mend, which may not be at the slip.** Small changes are tried first,
+  so you aren't blamed for finding your own route. If either of two bends could be changed to the same
+  effect, the later is named, since the pipe could still have been saved until then.
 
 ## What's proved
 
@@ -52,13 +65,14 @@ These are claims in site/src/rules. They're about calls that return, and don't r
 - A trial's three checks are all met just when the pipe passes.
 - A passing pipe gets no debrief, and the pipe that a debrief recommends fits within the allowance.
   That holds because each one is checked by the fitting before it's offered.
-- A bend that's blamed is the first that differs from the recommended pipe.
+- If the recommended pipe changes just one bend, that's the one blamed. Otherwise, a bend that's
+  blamed is the first that differs from it. Choosing the pipe to recommend is only tested.
 
 ## What's only tested
 
 - The geometry, which uses floating point: the shape, the gap at the box, and collisions. A graze
   that's under 1/128" deep can be missed.
-- That every failed pipe gets a debrief, and that it blames what a teacher would.
+- That every failed pipe gets a debrief, and that it follows the rule above.
 - That each job's worked answer passes.
 - Reading and writing lengths, measuring the wall, and all that the page draws, says and saves.
 

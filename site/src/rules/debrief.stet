@@ -1,5 +1,5 @@
-// Names the first mark or bend that's responsible for a failed fitting. That's the first place,
-// from the red end, where the pipe parts from the nearest one that passes.
+// Names the first mark or bend that's responsible for a failed fitting. That's the first, from
+// the red end, that the nearest passing pipe changes.
 import ./bender { Bend }
 import ./inches { Sixteenths }
 import ./pipe { Pipe }
@@ -21,8 +21,15 @@ pub fn Fault.blamed(self) -> Bend? {
 }
 
 pub fn first_fault(made: Pipe, repaired: Pipe) -> Fault {
-  // A bend that's blamed is on the pipe, the repair changes it, and the repair keeps all before it.
-  claim if result.blamed() is some(bend) {
+  spec dropped = made.bends.filter(bend => not repaired.bends.has(bend))
+  spec added = repaired.bends.filter(bend => not made.bends.has(bend))
+  spec is_one_swap = dropped.size == 1 and added.size == 1
+
+  // If the repair only swaps one bend for another, that's the one blamed, wherever it moves to.
+  claim if is_one_swap { result.blamed() == dropped[0] }
+
+  // Any other that's blamed is on the pipe, and the repair changes it but keeps all before it.
+  claim if not is_one_swap and result.blamed() is some(bend) {
     any i in 0..made.bends.size {
       made.bends[i] == bend
         and repaired.bends.get(i) != bend
@@ -30,12 +37,11 @@ pub fn first_fault(made: Pipe, repaired: Pipe) -> Fault {
     }
   }
 
-  // If the repair only swaps one bend for another, a bend that it keeps is never blamed.
-  spec dropped = made.bends.filter(bend => not repaired.bends.has(bend))
-  spec added = repaired.bends.filter(bend => not made.bends.has(bend))
-  claim if dropped.size == 1 and added.size == 1 { result.blamed() == dropped[0] }
-
   claim (result is :cut(_)) == (made.bends == repaired.bends)
+
+  if repair.lone_swap(made.bends, repaired.bends) is some((bend, wanted)) {
+    return :wrong(first_slip(bend, wanted), bend, wanted)
+  }
 
   shared = repair.shared_count(made.bends, repaired.bends)
   match (made.bends.get(shared), repaired.bends.get(shared)) {

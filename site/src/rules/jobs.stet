@@ -34,7 +34,7 @@ pub data Sheet {
   // The trade's rules of thumb, and then those rules worked through for this wall.
   method: List<Text>,
   working: List<Text>,
-  // One pipe that passes. The debrief falls back on it, but the fitting never sees it.
+  // The worked answer's pipe. The debrief compares a pipe with it, but the fitting never sees it.
   example: Pipe,
 }
 

@@ -14,12 +14,14 @@ pub fn Repair.works_on(self, wall: Wall) -> Bool {
   @pipe.total_degrees() <= wall.allowance and fitting.fits(wall, Shape(@pipe), @seating)
 }
 
-// Smaller changes are tried first, and only the last resort takes bends from the job's example. So
-// someone who has found their own way isn't blamed for that.
+// Putting a slip back to the job's example comes before making up for it somewhere else. For any
+// other pipe, smaller changes are tried first, and only the last resort takes bends from the
+// example. So someone who has found their own way isn't blamed for that.
 pub fn nearest(sheet: Sheet, pipe: Pipe) -> Repair? {
   claim if result is some(repair) { repair.works_on(sheet.wall) }
 
   best_of(sheet.wall, pipe, [pipe.bends])
+    else best_of(sheet.wall, pipe, one_slip_undone(pipe.bends, sheet.example))
     else best_of(sheet.wall, pipe, single_changes(pipe.bends, sheet.example))
     else first_of(sheet.wall, pipe, slides(pipe.bends, sheet.example))
     else first_of(sheet.wall, pipe, grafts(pipe.bends, sheet.example))
@@ -136,6 +138,13 @@ pub fn shared_count(these: [Bend], those: [Bend]) -> Int {
   count
 }
 
+// The bend of each list that the other lacks, if they have all the rest in common.
+pub fn lone_swap(these: [Bend], those: [Bend]) -> (Bend, Bend)? {
+  [this] = these.filter(bend => not those.has(bend)) else return none
+  [that] = those.filter(bend => not these.has(bend)) else return none
+  (this, that)
+}
+
 // Every way to leave out one bend, or to change one thing about it.
 fn single_changes(bends: List<Bend>, example: Pipe) -> List<List<Bend>> {
   var proposals = List<List<Bend>>()
@@ -152,8 +161,6 @@ fn single_changes(bends: List<Bend>, example: Pipe) -> List<List<Bend>> {
   proposals
 }
 
-const furthest_move = 10 * 16
-
 fn variations(bend: Bend, usual_lineup: Lineup?) -> List<Bend> {
   var changed = List<Bend>()
   if usual_lineup is some(lineup) { changed.push(Bend { ..bend, lineup }) }
@@ -162,11 +169,18 @@ fn variations(bend: Bend, usual_lineup: Lineup?) -> List<Bend> {
   }
 
   for roll in 0..360 by bender.roll_step { changed.push(Bend { ..bend, roll }) }
+  changed + nearby_marks(bend)
+}
+
+const furthest_move = 10 * 16
+
+fn nearby_marks(bend: Bend) -> List<Bend> {
+  var moved = List<Bend>()
   for move in -furthest_move..=furthest_move {
-    if Sixteenths.of(bend.mark + move) is some(mark) { changed.push(Bend { ..bend, mark }) }
+    if Sixteenths.of(bend.mark + move) is some(mark) { moved.push(Bend { ..bend, mark }) }
   }
 
-  changed
+  moved
 }
 
 // The example, and the same shape as it would be bent by someone who began at the other box.
@@ -179,6 +193,33 @@ fn both_ways(example: Pipe) -> List<List<Bend>> {
   })
 
   [example.bends, backward]
+}
+
+// The example, from either box and at any turn, if only one slip keeps these bends from being it.
+fn one_slip_undone(bends: List<Bend>, example: Pipe) -> List<List<Bend>> {
+  var proposals = List<List<Bend>>()
+  for plan in both_ways(example) {
+    // A mark can slip past its neighbors, so any of the bends may be the plan's first.
+    for first in bends {
+      turn = first.roll - plan[0].roll
+      turned = plan.map(bend => Bend { ..bend, roll: (bend.roll + turn).floor_mod(360) })
+      (made, planned) = lone_swap(bends, turned) else continue
+      if is_one_slip(made, planned) { proposals.push(turned) }
+    }
+  }
+
+  // A stub has no other bend to show which box it was measured from, so a nearer mark may be right.
+  if not proposals.is_empty() and bends is [only] {
+    for moved in nearby_marks(only) { proposals.push([moved]) }
+  }
+
+  proposals
+}
+
+fn is_one_slip(made: Bend, planned: Bend) -> Bool {
+  planned == Bend { ..made, mark: planned.mark }
+    or planned == Bend { ..made, lineup: planned.lineup }
+    or planned == Bend { ..made, pull: planned.pull }
 }
 
 // The same bends, moved along together until they're centered where the example's are.
