@@ -53,3 +53,20 @@ test "an offset of 45s is mended as an offset of 45s" {
   expect headline.starts_with("Mark 2 is") and headline.ends_with("too far from the red end.")
   expect drawn.bends == [made.bends[0], Bend { ..made.bends[1], mark: drawn.bends[1].mark }]
 }
+
+test "a back-to-back with its springback forgotten is blamed on bend 1, and both pulls are mended" {
+  made = piece([bend("11 3/8", 90), bend("54 7/16", 90, lineup: on_star)], cut: "64")
+  expect told(:back_to_back, made) == ("Bend 1 is 3° under.", answer(:back_to_back))
+}
+
+test "a taller back-to-back with one short pull keeps its own marks and length" {
+  second = bend("56 3/16", 93, lineup: on_star)
+  expect told(:back_to_back, piece([bend("13 3/8", 90), second], cut: "68"))
+    == ("Bend 1 is 3° under.", piece([bend("13 3/8", 93), second], cut: "68"))
+}
+
+test "a crooked back-to-back that fits still passes, with no debrief" {
+  made = piece([bend("11 3/8", 90), bend("54 7/16", 96, lineup: on_star)], cut: "65 5/8")
+  tried = run(Job.back_to_back.sheet(), made)
+  expect tried.passes() and tried.debrief is none
+}
