@@ -1,3 +1,4 @@
+import random
 import ./bender { End, Lineup, Roll, Symbol }
 import ./fitting
 import ./helpers { bend, length, piece }
@@ -170,5 +171,60 @@ test "each near miss of a worked answer, and each other lineup, is named and men
         )
       }
     }
+  }
+}
+
+// A pipe with the worked answer's angles, whose marks, lineups, rolls and length have wandered from
+// it for as long as it went on passing. Many end up only just passing.
+fn own_route(job: Job, seed: u64) -> Pipe {
+  var rng = random.new(seed)
+  sheet = job.sheet()
+  var route = piece(worked_answer(job, Side.all[rng.below(2)], rng.below(360)))
+  route.cut(sheet.example.length) catch _ { panic("the worked answer can be cut") }
+  for _ in 0..24 {
+    var bends = copy route.bends
+    i = rng.below(bends.size)
+    slide = rng.below(33) - 16
+    match rng.below(4) {
+      0 => for edit made in bends { made.mark = max(made.mark + slide, 0) }
+      1 => bends[i].mark = max(bends[i].mark + slide / 2, 0)
+      2 => bends[i].roll = (bends[i].roll + slide / 2).floor_mod(360)
+      else => bends[i].lineup = Lineup {
+        symbol: Symbol.all[rng.below(3)],
+        hook: End.all[rng.below(2)],
+      }
+    }
+
+    var next = Pipe.with_bends(bends) else continue
+    next.cut(route.length + rng.below(9) - 4) catch _ { continue }
+    if fitting.passes(sheet.wall, next) { route = next }
+  }
+
+  route
+}
+
+test "angles within 10° of the worked answer's are put back to it, if the pipe then passes" (
+  seed: u64,
+  cut: Sixteenths,
+) {
+  set_time_limit(120s)
+  var rng = random.new(seed)
+  job = each(Job.all)
+  route = own_route(job, seed)
+  for _ in 0..4 {
+    var bends = copy route.bends
+    for edit pulled in bends {
+      if rng.below(3) > 0 {
+        pulled.pull = bender.pull_for(min(pulled.degrees() + rng.below(21) - 10, 97))
+      }
+    }
+
+    var made = Pipe.with_bends(bends) else continue
+    made.cut(cut) catch _ {}
+    drawn = repair_of(job, made)
+    if drawn.bends == made.bends { continue }
+    expect drawn.bends == route.bends
+    first = bends.find_where(pulled => not route.bends.has(pulled)) else panic("one has changed")
+    expect first_fault(made, drawn) == :wrong(:angle, bends[first], route.bends[first])
   }
 }
