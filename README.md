@@ -43,7 +43,12 @@ The worked answer counts with all of its rolls turned by the same amount, and as
 From the other box it's the same pipe end for end, so each mark is measured from the other end and
 each hook is turned round. Whatever length a failed pipe is cut to, the first of these applies:
 
-- If it only needs another length, it's told just that.
+- If it only needs another length, it's told just that. That's judged with its red end in a box and
+  its far end aimed at the other. So a stub pulled to 90°, which could be cut to scrape in only with
+  its far end seated, is told of its pull.
+- If every angle is within 10° of the worked answer's, and the pipe would pass at some length with
+  those angles and its own marks, lineups and rolls, the drawn pipe has those angles and no other
+  change to its bends. The first angle that's changed is named.
 - If its bends are the worked answer's except for one mark, one lineup or one pull, that's named, and
   the drawn pipe leaves the other bends alone. That holds for a mark that has slipped past another. A
   stub whose slip could be either its mark or its lineup is told of the lineup.

@@ -203,13 +203,9 @@ fn own_route(job: Job, seed: u64) -> Pipe {
   route
 }
 
-test "angles within 10° of the worked answer's are put back to it, if the pipe then passes" (
-  seed: u64,
-  cut: Sixteenths,
-) {
-  set_time_limit(120s)
+// Misjudges the pulls of such a route by up to 10°, in a few ways.
+fn expect_angles_put_back(job: Job, seed: u64, cut: Sixteenths) {
   var rng = random.new(seed)
-  job = each(Job.all)
   route = own_route(job, seed)
   for _ in 0..4 {
     var bends = copy route.bends
@@ -228,3 +224,15 @@ test "angles within 10° of the worked answer's are put back to it, if the pipe 
     expect first_fault(made, drawn) == :wrong(:angle, bends[first], route.bends[first])
   }
 }
+
+test "angles within 10° of the worked answer's are put back to it, if the pipe then passes" (
+  job: Job,
+  seed: u64,
+  cut: Sixteenths,
+) {
+  set_time_limit(120s)
+  expect_angles_put_back(job, seed, cut)
+}
+
+// This offset passes, but not at the length and spin that aiming it gives.
+test "angles are put back on a route that only just fits" { expect_angles_put_back(:offset, 0, 0) }

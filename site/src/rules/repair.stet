@@ -6,6 +6,7 @@ import ./inches { Sixteenths }
 import ./jobs { Sheet }
 import ./pipe { Pipe }
 import ./shape { Shape }
+import ./spinning
 import ./wall { Side, Wall }
 
 pub data Repair { pipe: Pipe, seating: Seating }
@@ -21,6 +22,7 @@ pub fn nearest(sheet: Sheet, pipe: Pipe) -> Repair? {
   claim if result is some(repair) { repair.works_on(sheet.wall) }
 
   best_of(sheet.wall, pipe, [pipe.bends])
+    else cut_to_suit(sheet.wall, pipe, angles_put_back(pipe.bends, sheet.example))
     else best_of(sheet.wall, pipe, one_slip_undone(pipe.bends, sheet.example))
     else best_of(sheet.wall, pipe, single_changes(pipe.bends, sheet.example))
     else first_of(sheet.wall, pipe, slides(pipe.bends, sheet.example))
@@ -104,6 +106,35 @@ fn first_verified(wall: Wall, made: Pipe, found: [Candidate]) -> Repair? {
 
 fn first_of(wall: Wall, made: Pipe, proposals: [List<Bend>]) -> Repair? {
   first_verified(wall, made, proposals.flat_map(bends => candidates(wall, bends)))
+}
+
+// Aiming misses a pipe that only just fits, so this goes on to try every length, held every way.
+fn cut_to_suit(wall: Wall, made: Pipe, proposal: Pipe?) -> Repair? {
+  claim if result is some(repair) { repair.works_on(wall) }
+
+  stick = try proposal
+  if first_of(wall, made, [stick.bends]) is some(repair) { return repair }
+  for length in spanning_lengths(wall, stick).sorted_by(it => (it - made.length).abs()) {
+    pipe = cut_to(stick, length) else continue
+    seating = spinning.find_seating(wall, Shape(pipe)) else continue
+    repair = Repair { pipe, seating }
+    if repair.works_on(wall) { return repair }
+  }
+
+  none
+}
+
+// The lengths that leave the stick's ends as far apart as the knockouts, give or take the gap.
+fn spanning_lengths(wall: Wall, stick: Pipe) -> List<Int> {
+  span = (wall.right.knockout - wall.left.knockout).length()
+  bent = Shape(stick)
+  var lengths = List<Int>()
+  for length in 1..=stick.length {
+    end = bent.point_at(inches.from_ticks(inches.to_ticks(length)))
+    if (end.length() - span).abs() <= fitting.max_gap { lengths.push(length) }
+  }
+
+  lengths
 }
 
 // A change that makes the pipe land true has found the mistake, while one that scrapes in has only
@@ -193,6 +224,22 @@ fn both_ways(example: Pipe) -> List<List<Bend>> {
   })
 
   [example.bends, backward]
+}
+
+// An angle within this many degrees of the example's was meant to be that angle.
+const near_angle = 10
+
+// A stick with these bends pulled to the example's angles, if all of theirs are near those.
+fn angles_put_back(bends: List<Bend>, example: Pipe) -> Pipe? {
+  if bends.size != example.bends.size { return none }
+  for plan in both_ways(example) {
+    errors = List.filled_by(bends.size, i => bends[i].degrees() - plan[i].degrees())
+    if errors.all(error => error.abs() <= near_angle) {
+      return Pipe.with_bends(List.filled_by(bends.size, i => Bend { ..bends[i], pull: plan[i].pull }))
+    }
+  }
+
+  none
 }
 
 // The example, from either box and at any turn, if only one slip keeps these bends from being it.

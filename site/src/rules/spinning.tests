@@ -1,0 +1,21 @@
+import ./bender { Bend }
+import ./helpers { piece }
+import ./jobs { Job }
+
+// Sliding the bends along takes a pipe from fitting, through only just fitting, to hitting or
+// missing.
+test "skipping spins finds a seating just when trying them all does" {
+  set_time_limit(120s)
+  sheet = each(Job.all).sheet()
+  error = each(-7, 0, 7)
+  for slide in -48..=48 by 4 {
+    var pipe = piece(sheet.example.bends.map(bend => Bend {
+      ..bend,
+      mark: bend.mark + slide,
+      roll: (bend.roll + slide).floor_mod(360),
+    }))
+
+    pipe.cut(sheet.example.length + error)
+    expect (find_seating(sheet.wall, Shape(pipe)) is not none) == fitting.passes(sheet.wall, pipe)
+  }
+}
