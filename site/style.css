@@ -55,6 +55,9 @@
 }
 .laid-flat { grid-area: pipe }
 .tool table { --background: var(--panel); --row-background: var(--panel); font-size: 0.9rem }
+/* Left to itself, a data table gives its columns equal widths and cuts off what doesn't fit. */
+.tool .data-table table { table-layout: auto; width: 100%; min-width: 0 }
+.tool .data-table td { white-space: normal }
 .tool p { margin: 0 }
 .hint { color: var(--muted-foreground); font-size: 0.85rem }
 .hint b { color: var(--foreground) }
