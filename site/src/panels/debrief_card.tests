@@ -70,3 +70,21 @@ test "when later bends have to change too, the table has them" {
   ]
   expect tab.texts(css("tbody tr > :first-child")) == [`1 at 9"`, `2 at 21"`]
 }
+
+test "forgotten springback is named at the first bend, and the table mends both" {
+  set_time_limit(120s)
+  tab = open_bench("Back-to-back")
+  bend(tab, "11 3/8", 90)
+  mark(tab, "54 7/16")
+  tab.click("Star")
+  tab.click("Far end")
+  steps.pull(tab, 90)
+  cut(tab, "64")
+  expect read_debrief(tab) == [
+    "Bend 1 is 3° under.",
+    "You pulled to 90°, and it sprang back to 87°. Pull to 93° to keep 90°.",
+    "That isn't the only change, so check the table for the rest.",
+  ]
+  expect tab.texts(css("tbody tr > :nth-child(4)")) == ["93°", "93°"]
+  expect tab.is_visible(`A pipe that would pass, cut to 64"`)
+}
