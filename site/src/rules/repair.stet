@@ -235,7 +235,10 @@ fn angles_put_back(bends: List<Bend>, example: Pipe) -> Pipe? {
   for plan in both_ways(example) {
     errors = List.filled_by(bends.size, i => bends[i].degrees() - plan[i].degrees())
     if errors.all(error => error.abs() <= near_angle) {
-      return Pipe.with_bends(List.filled_by(bends.size, i => Bend { ..bends[i], pull: plan[i].pull }))
+      return Pipe.with_bends(List.filled_by(bends.size, i => Bend {
+        ..bends[i],
+        pull: plan[i].pull,
+      }))
     }
   }
 
