@@ -1,4 +1,5 @@
-import ./bender { Bend, Lineup, Pull, Roll }
+import random { Rng }
+import ./bender { Bend, End, Lineup, Pull, Roll, Symbol }
 import ./inches { Sixteenths }
 import ./pipe { Pipe }
 
@@ -14,5 +15,34 @@ pub fn piece(bends: [Bend], cut: Str? = none) -> Pipe {
     pipe.cut(length(text)) catch _ { panic("that cut can't be made") }
   }
 
+  pipe
+}
+
+pub fn any_bend(edit rng: Rng) -> Bend {
+  Bend {
+    mark: rng.below(inches.stick_length + 1),
+    lineup: Lineup { symbol: Symbol.all[rng.below(3)], hook: End.all[rng.below(2)] },
+    roll: rng.below(360),
+    pull: rng.below(bender.max_pull + 1),
+  }
+}
+
+// A pipe with up to eight bends of any kind. It's left whole, cut as short as the saw allows, or cut
+// anywhere between.
+pub fn any_pipe(edit rng: Rng) -> Pipe {
+  var pipe = Pipe()
+  for _ in 0..rng.below(9) {
+    pipe = Pipe.with_bends(pipe.bends + [any_bend(edit rng)]) else continue
+  }
+
+  needed = pipe.bends.map(made => max(made.mark, made.end().ceil_div(inches.ticks_per_sixteenth)))
+  spare = pipe.length - (needed.max() else 1)
+  offcut = match rng.below(4) {
+    0 => 0
+    1 => spare
+    else => rng.below(spare + 1)
+  }
+
+  if offcut > 0 { pipe.cut(pipe.length - offcut) catch _ { panic("that cut spares the bends") } }
   pipe
 }

@@ -1,4 +1,6 @@
-import ./bender { Bend, Lineup, Roll, pipe_radius }
+import random
+import ./bender { Bend, pipe_radius }
+import ./helpers { any_pipe }
 
 fn shape_of(bends: [Bend]) -> Shape { Shape(Pipe.with_bends(bends) else panic("can't be bent")) }
 
@@ -23,21 +25,17 @@ test "a quarter roll sends the next bend out of the plane" {
   expect is_at(heading(kick.far_end), 0.0, 0.866, -0.5)
 }
 
-type Step { gap: u8, roll: Roll, pull: bender.Pull }
-
-test "a string laid along any shape is as long as the pipe" (steps: List<Step>) {
-  var pipe = Pipe(), mark = 0
-  for step in steps[..min(steps.size, 4)] {
-    mark += 128 + Int(step.gap)
-    pipe.add_mark(mark)
-    if step.pull > 1 { pipe.bend(Bend { mark, roll: step.roll, pull: step.pull }) }
-  }
-
+test "a string laid along any shape is as long as the pipe" (seed: u64) {
+  var rng = random.new(seed)
+  pipe = any_pipe(edit rng)
   shape = Shape(pipe)
   var measured = 0.0
-  for i in 0..480 {
-    measured += (shape.point_at(F64(i + 1) / 4.0) - shape.point_at(F64(i) / 4.0)).length()
+  for i in 0..pipe.length {
+    measured += (shape.point_at(F64(i + 1) / 16.0) - shape.point_at(F64(i) / 16.0)).length()
   }
 
-  expect measured.is_near(120.0, 0.01)
+  cut_length = F64(pipe.length) / 16.0
+  expect measured.is_near(cut_length, 0.001)
+  expect shape.length == cut_length
+  expect (shape.far_end.at - shape.point_at(cut_length)).length() < 0.000001
 }
