@@ -1,6 +1,7 @@
 import random
 import ./bender { Bend, pipe_radius }
 import ./helpers { any_pipe }
+import ./model
 
 fn shape_of(bends: [Bend]) -> Shape { Shape(Pipe.with_bends(bends) else panic("can't be bent")) }
 
@@ -38,4 +39,15 @@ test "a string laid along any shape is as long as the pipe" (seed: u64) {
   expect measured.is_near(cut_length, 0.001)
   expect shape.length == cut_length
   expect (shape.far_end.at - shape.point_at(cut_length)).length() < 0.000001
+}
+
+test "any shape lies where the model walks" (seed: u64) {
+  var rng = random.new(seed)
+  pipe = any_pipe(edit rng)
+  (shape, walked) = (Shape(pipe), model.walk(pipe, :red))
+  for i, point in walked.points {
+    expect (shape.point_at(F64(i) / 16.0) - point).length() < 0.002
+  }
+
+  expect (heading(shape.far_end) - walked.heading).length() < 0.000001
 }
