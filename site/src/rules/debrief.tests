@@ -1,7 +1,7 @@
 import random
 import ./bender { End, Lineup, Roll, Symbol }
 import ./fitting
-import ./helpers { bend, length, piece }
+import ./helpers { bend, length, piece, worked_answer }
 import ./jobs { Job }
 import ./wall { Side }
 
@@ -84,23 +84,6 @@ test "whatever is bent, there's a repair that passes" (job: Job, bends: List<Ben
 test "the roll that's asked for is one that the bench can be set to" {
   made = piece([bend("13 3/8", 91), bend("24 13/16", 31, roll: 45)])
   expect fault_in(:kick, made) is :wrong(:roll, _, wanted) and wanted.roll % bender.roll_step == 0
-}
-
-// A job's worked answer as it's bent from the box on this side, with all of its rolls turned.
-fn worked_answer(job: Job, side: Side, turn: Roll) -> List<Bend> {
-  example = job.sheet().example
-  var bends = copy example.bends
-  if side == :right {
-    bends.reverse()
-    for edit made in bends {
-      made.mark = example.length - made.mark
-      made.lineup.hook = if made.lineup.hook == :far { :red } else { :far }
-      made.roll = (-made.roll).floor_mod(360)
-    }
-  }
-
-  for edit made in bends { made.roll = (made.roll + turn) % 360 }
-  bends
 }
 
 // Plants one slip in a worked answer, by taking that part of bend `i` from `stray`. The pipe is

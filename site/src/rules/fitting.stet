@@ -50,16 +50,15 @@ pub fn Arrival.reaches(self) -> Bool { @gap.length() <= max_gap and @skew <= max
 // How far from its red end the pipe first touches the obstacle, if it does.
 pub fn first_contact(bent: Shape, place: Pose, obstacle: Obstacle) -> F64? {
   var distance = 0.0
-  while distance <= bent.length {
+  loop {
     point = place.transform_point(bent.point_at(distance))
     clearance = obstacle.solid.distance_to(point) - bender.pipe_radius
     if clearance < 0.0 { return distance }
+    if distance >= bent.length { return none }
 
     // The pipe can't get to the obstacle in less than its clearance, however it curves.
-    distance += max(clearance, 1.0 / 64.0)
+    distance = min(distance + max(clearance, 1.0 / 64.0), bent.length)
   }
-
-  none
 }
 
 pub fn is_clear(wall: Wall, bent: Shape, seating: Seating) -> Bool {

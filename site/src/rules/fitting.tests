@@ -1,6 +1,9 @@
+import random { Rng }
 import vectors { vec3 }
-import ./helpers { bend, piece }
-import ./wall { WallBox, block }
+import ./helpers { any_pipe, bend, near_answer, piece }
+import ./jobs { Job }
+import ./model { Outcome, lenient, strict }
+import ./wall { Solid, WallBox, block }
 
 // The boxes are 36 inches across and 12 down from each other.
 const corner = Wall {
@@ -80,4 +83,93 @@ test "a pipe that only fits with its far end seated still passes" {
   open_stub = piece([bend("7 3/8", 91)], cut: "45 5/8")
   expect find_seating(corner, Shape(open_stub))?.end == :far
   expect passes(corner, open_stub)
+}
+
+fn any_seating(edit rng: Rng) -> Seating {
+  Seating { end: End.all[rng.below(2)], side: Side.all[rng.below(2)], spin: rng.below(1440) }
+}
+
+// A point in the cube from the origin to this far along each axis.
+fn any_point(edit rng: Rng, size: F64) -> Point {
+  vec3(rng.float(), rng.float(), rng.float()) * size
+}
+
+test "any pipe, however it's held, ends and clears as the model says" (job: Job, seed: u64) {
+  var rng = random.new(seed)
+  (job_wall, pipe) = (job.sheet().wall, any_pipe(edit rng))
+  seating = any_seating(edit rng)
+  (bent, line) = (Shape(pipe), model.walk(pipe, seating.end))
+  (gap, skew) = model.miss(job_wall, line, seating)
+  arrived = arrival(job_wall, bent, seating)
+  expect (arrived.at - model.seat(job_wall, seating).place(line.tip())).length() < 0.002
+  expect (arrived.gap - gap).length() < 0.002 and arrived.skew.is_near(skew, 0.001)
+  clears = is_clear(job_wall, bent, seating)
+  expect model.is_clear(job_wall, line, seating, if clears { lenient } else { strict }) == clears
+}
+
+test "a solid that's put beside any pipe is first touched where the model says" (seed: u64) {
+  var rng = random.new(seed)
+  pipe = any_pipe(edit rng)
+  seating = any_seating(edit rng)
+  frame = model.seat(corner, seating)
+  var points = model.walk(pipe, seating.end).points.map(point => frame.place(point))
+  if seating.end == :far { points.reverse() }
+  low = points[rng.below(points.size)] + any_point(edit rng, 0.75) - any_point(edit rng, 2.0)
+  rounding = if rng.chance(0.3) { rng.float() } else { 0.0 }
+  solid = Solid { low, high: low + any_point(edit rng, 1.0), rounding }
+  air = points.map(point => model.air_round(solid, point))
+
+  bent = Shape(pipe)
+  place = placement(corner, bent, seating)
+  contact = first_contact(bent, place, Obstacle { kind: :duct, solid })
+  if air.find_where(it => it < -lenient) is some(buried) {
+    expect contact is some(distance) and distance <= F64(buried) / 16.0 + 1.0 / 64.0
+  }
+
+  if contact is some(distance) {
+    expect model.air_round(solid, place.transform_point(bent.point_at(distance))) < 0.000001
+  }
+}
+
+// Tries a pipe that's near a job's answer, sometimes with a smaller allowance or one more fixture.
+fn expect_judged_alike(job: Job, seed: u64) -> ignorable Outcome {
+  var rng = random.new(seed), changed = job.sheet().wall
+  pipe = near_answer(edit rng, job)
+  if rng.chance(0.3) { changed.allowance = pipe.total_degrees() - rng.below(2) }
+  if rng.chance(0.3) {
+    x = 20.0 + 30.0 * rng.float()
+    depth = 0.4 + rng.float() * if rng.chance(0.5) { 1.0 } else { 12.0 }
+    changed.fixtures.push(block(:duct, (x, x + 1.0), (0.0, 40.0), depth))
+  }
+
+  passed = passes(changed, pipe)
+  outcome = model.judge(changed, pipe, if passed { lenient } else { strict })
+  expect passed == (outcome == :passes)
+  outcome
+}
+
+test "a pipe that's near an answer passes just when the model says" (job: Job, seed: u64) {
+  expect_judged_alike(job, seed)
+}
+
+test "on every job, the pipes that are drawn meet every outcome" {
+  set_time_limit(120s)
+  job = each(Job.all)
+  outcomes = List.filled_by(60, seed => expect_judged_alike(job, u64(seed)))
+  expect Outcome.all.filter(outcome => not outcomes.has(outcome)) == []
+}
+
+// The model leaves a tie open, so this one is tried by hand.
+test "a connector forgives five degrees and no more" {
+  roll = each(0, 45, 90, 180, 305)
+  expect passes(corner, piece([bend("7 3/8", 93), bend("45", 6, roll: roll)], cut: "46"))
+  expect not passes(corner, piece([bend("7 3/8", 93), bend("45", 7, roll: roll)], cut: "46"))
+}
+
+test "a tip that's buried by over 1/128 of an inch is a contact" {
+  depth = F64(each(9..=24)) / 1000.0
+  bent = Shape(piece([bend("7 3/8", 93)], cut: each("15", "16", "46")))
+  held = placement(corner, bent, Seating { end: :red, side: :left, spin: 0 })
+  face = held.transform_point(bent.far_end.at).x + bender.pipe_radius - depth
+  expect first_contact(bent, held, block(:duct, (face, 70.0), (0.0, 40.0), 6.0)) is not none
 }

@@ -1,7 +1,9 @@
 import random { Rng }
 import ./bender { Bend, End, Lineup, Pull, Roll, Symbol }
 import ./inches { Sixteenths }
+import ./jobs { Job }
 import ./pipe { Pipe }
+import ./wall { Side }
 
 pub fn length(text: Str) -> Sixteenths { inches.parse(text) else panic("that isn't a length") }
 
@@ -27,8 +29,8 @@ pub fn any_bend(edit rng: Rng) -> Bend {
   }
 }
 
-// A pipe with up to eight bends of any kind. It's left whole, cut as short as the saw allows, or cut
-// anywhere between.
+// A pipe with up to eight bends of any kind. It's left whole, cut as short as the saw allows, or
+// cut anywhere between.
 pub fn any_pipe(edit rng: Rng) -> Pipe {
   var pipe = Pipe()
   for _ in 0..rng.below(9) {
@@ -43,6 +45,41 @@ pub fn any_pipe(edit rng: Rng) -> Pipe {
     else => rng.below(spare + 1)
   }
 
-  if offcut > 0 { pipe.cut(pipe.length - offcut) catch _ { panic("that cut spares the bends") } }
+  if offcut > 0 {
+    pipe.cut(pipe.length - offcut) catch _ { panic("that cut spares the bends") }
+  }
+
+  pipe
+}
+
+// A job's worked answer as it's bent from the box on this side, with all of its rolls turned.
+pub fn worked_answer(job: Job, side: Side, turn: Roll) -> List<Bend> {
+  example = job.sheet().example
+  var bends = copy example.bends
+  if side == :right {
+    bends.reverse()
+    for edit made in bends {
+      made.mark = example.length - made.mark
+      made.lineup.hook = if made.lineup.hook == :far { :red } else { :far }
+      made.roll = (-made.roll).floor_mod(360)
+    }
+  }
+
+  for edit made in bends { made.roll = (made.roll + turn) % 360 }
+  bends
+}
+
+// A pipe that's near a job's worked answer, since one that's drawn freely almost never reaches.
+pub fn near_answer(edit rng: Rng, job: Job) -> Pipe {
+  var bends = worked_answer(job, Side.all[rng.below(2)], rng.below(360))
+  slide = if rng.chance(0.3) { rng.between(-64, 64) } else { 0 }
+  for edit made in bends {
+    made.mark += slide + rng.between(-2, 2)
+    if rng.chance(0.2) { made.pull += rng.between(-3, 3) }
+    if rng.chance(0.2) { made.roll = (made.roll + rng.between(-5, 5)).floor_mod(360) }
+  }
+
+  var pipe = piece(bends)
+  pipe.cut(job.sheet().example.length + rng.between(-9, 9)) catch _ { panic("it can be cut") }
   pipe
 }
