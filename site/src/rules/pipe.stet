@@ -137,6 +137,13 @@ pub fn Pipe.portions(self) -> List<Portion> {
     result[2 * i + 1].bend == @bends[i] and result[2 * i + 1].ticks == @bends[i].length()
   }
 
+  // Each straight runs from the curve before it, or the red end, to the next curve or the far end.
+  claim every i in 0..=@bends.size {
+    from = if i == 0 { 0 } else { @bends[i - 1].end() }
+    to = if i == @bends.size { to_ticks(@length) } else { @bends[i].start() }
+    result[2 * i].bend is none and result[2 * i].ticks == to - from
+  }
+
   var portions = List<Portion>(), reached = 0
   for at, bend in @bends {
     invariant reached == (if at == 0 { 0 } else { @bends[at - 1].end() })
@@ -156,6 +163,18 @@ pub fn Pipe.portions(self) -> List<Portion> {
 pub fn Pipe.taped_portions(self) -> List<Int> {
   claim result.sum() == @length
 
+  // Each portion has its own figure, which is out by less than a sixteenth.
+  claim result.size == @portions().size
+  claim every i, portion in @portions() {
+    result[i] >= 0 and ticks_out(result[i], portion.ticks) < inches.ticks_per_sixteenth
+  }
+
+  // The figures up to any point add up to what a tape reads there, to the nearest sixteenth.
+  claim every count in 0..=result.size {
+    exact = @portions()[..count].sum(portion => portion.ticks)
+    2 * ticks_out(result[..count].sum(), exact) < inches.ticks_per_sixteenth
+  }
+
   portions = @portions()
   var lengths = List<Int>(), reached = 0
   for portion in portions {
@@ -167,4 +186,8 @@ pub fn Pipe.taped_portions(self) -> List<Int> {
   }
 
   lengths
+}
+
+spec fn ticks_out(sixteenths: Int, ticks: Int) -> Int {
+  (sixteenths * inches.ticks_per_sixteenth - ticks).abs()
 }
