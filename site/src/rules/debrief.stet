@@ -39,6 +39,15 @@ pub fn first_fault(made: Pipe, repaired: Pipe) -> Fault {
 
   claim (result is :cut(_)) == (made.bends == repaired.bends)
 
+  // What's asked for is the repair's, and the slip that's named is the first thing that differs.
+  claim if result is :cut(length) { length == repaired.length }
+  claim if result is :missing(wanted) { repaired.bends.has(wanted) }
+  claim if result is :wrong(slip, bend, wanted) {
+    repaired.bends.has(wanted) and differs_in(slip, bend, wanted) and every other: Slip {
+      Int(other) >= Int(slip) or not differs_in(other, bend, wanted)
+    }
+  }
+
   if repair.lone_swap(made.bends, repaired.bends) is some((bend, wanted)) {
     return :wrong(first_slip(bend, wanted), bend, wanted)
   }
@@ -58,4 +67,13 @@ fn first_slip(made: Bend, wanted: Bend) -> Slip {
   if made.mark != wanted.mark { return :mark }
   if made.lineup != wanted.lineup { return :lineup }
   if made.roll != wanted.roll { :roll } else { :angle }
+}
+
+spec fn differs_in(slip: Slip, made: Bend, wanted: Bend) -> Bool {
+  match slip {
+    :mark => made.mark != wanted.mark
+    :lineup => made.lineup != wanted.lineup
+    :roll => made.roll != wanted.roll
+    :angle => made.pull != wanted.pull
+  }
 }
