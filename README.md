@@ -38,7 +38,9 @@ Where the brief is silent, the page does this:
 ### What the debrief names
 
 The debrief draws a passing pipe, and names the first of your bends, from the red end, that it
-changes. Putting a slip back to the job's worked answer comes before making up for it somewhere else.
+changes. If it adds a bend before that one, you're told that a bend is missing.
+
+Putting a slip back to the job's worked answer comes before making up for it somewhere else.
 The worked answer counts with all of its rolls turned by the same amount, and as bent from either box.
 From the other box it's the same pipe end for end, so each mark is measured from the other end and
 each hook is turned round. Whatever length a failed pipe is cut to, the first of these applies:

@@ -88,3 +88,17 @@ test "forgotten springback is named at the first bend, and the table mends both"
   expect tab.texts(css("tbody tr > :nth-child(4)")) == ["93°", "93°"]
   expect tab.is_visible(`A pipe that would pass, cut to 64"`)
 }
+
+test "a bend that was skipped can still be made, and the pipe then passes" {
+  set_time_limit(120s)
+  tab = open_bench("Four-bend saddle")
+  bend(tab, "14", 31)
+  bend(tab, "44", 31)
+  bend(tab, "36", 31, roll: 180)
+  cut(tab, "62")
+  expect read_debrief(tab) == ["A bend is missing.", `The run needs 30° at 22".`]
+  expect tab.count(css(".mark-number.blamed, .debrief button")) == 0
+  tab.click("Back to the bench")
+  bend(tab, "22", 31, roll: 180)
+  expect read_debrief(tab).is_empty() and tab.is_visible("It passes.")
+}

@@ -26,7 +26,9 @@ pub fn first_fault(made: Pipe, repaired: Pipe) -> Fault {
   spec is_one_swap = dropped.size == 1 and added.size == 1
 
   // If the repair only swaps one bend for another, that's the one blamed, wherever it moves to.
-  claim if is_one_swap { result.blamed() == dropped[0] }
+  claim if is_one_swap {
+    result is :wrong(_, bend, wanted) and bend == dropped[0] and wanted == added[0]
+  }
 
   // Any other that's blamed is on the pipe, and the repair changes it but keeps all before it.
   claim if not is_one_swap and result.blamed() is some(bend) {
@@ -48,6 +50,26 @@ pub fn first_fault(made: Pipe, repaired: Pipe) -> Fault {
     }
   }
 
+  // Nobody is blamed for a bend that the repair keeps, or asked for one that they've already made.
+  claim if result.blamed() is some(bend) { made.bends.has(bend) and not repaired.bends.has(bend) }
+  claim if result is :wrong(_, _, wanted) | :missing(wanted) { not made.bends.has(wanted) }
+
+  // A missing bend is only named if it comes before every bend that has to change.
+  claim if result is :missing(wanted) {
+    every bend in made.bends { repaired.bends.has(bend) or wanted.end() <= bend.start() }
+  }
+
+  // A bend is wrong if the repair has a new one in its place, and otherwise it's extra.
+  claim every i, bend in made.bends {
+    if not is_one_swap and result.blamed() == bend {
+      if repaired.bends.get(i) is some(new) and not made.bends.has(new) {
+        result is :wrong(_, _, wanted) and wanted == new
+      } else {
+        result is :extra(_)
+      }
+    }
+  }
+
   if repair.lone_swap(made.bends, repaired.bends) is some((bend, wanted)) {
     return :wrong(first_slip(bend, wanted), bend, wanted)
   }
@@ -56,7 +78,8 @@ pub fn first_fault(made: Pipe, repaired: Pipe) -> Fault {
   match (made.bends.get(shared), repaired.bends.get(shared)) {
     (none, none) => :cut(repaired.length)
     (none, some(wanted)) => :missing(wanted)
-    (some(bend), some(wanted)) if made.bends[shared + 1..] != repaired.bends[shared..] =>
+    (some(bend), some(wanted)) if repaired.bends.has(bend) => :missing(wanted)
+    (some(bend), some(wanted)) if not made.bends.has(wanted) =>
       :wrong(first_slip(bend, wanted), bend, wanted)
     (some(bend), _) => :extra(bend)
   }
@@ -76,4 +99,11 @@ spec fn differs_in(slip: Slip, made: Bend, wanted: Bend) -> Bool {
     :roll => made.roll != wanted.roll
     :angle => made.pull != wanted.pull
   }
+}
+
+// A pipe that only needs more bends or a cut isn't scrap yet.
+pub fn is_spoiled(made: Pipe, repaired: Pipe) -> Bool {
+  claim if first_fault(made, repaired).blamed() is not none { result }
+
+  repaired.length > made.length or made.bends.any(bend => not repaired.bends.has(bend))
 }

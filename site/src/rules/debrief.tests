@@ -61,6 +61,14 @@ test "a bend too many or too few is named" {
   expect fault_in(:stub, Pipe()) == :missing(bend("7 3/8", 93))
 }
 
+test "a missing bend spoils a pipe only if a later bend is wrong too" {
+  repaired = Job.wide_saddle.sheet().example
+  (last, spoils) = each(("44", false), ("45", true))
+  made = piece([bend("14", 31), bend("36", 31, roll: 180), bend(last, 31)], cut: "62")
+  expect first_fault(made, repaired) == :missing(bend("22", 31, roll: 180))
+  expect is_spoiled(made, repaired) == spoils
+}
+
 test "a bad pull planted in any bend of any job is traced to that bend" {
   job = each(Job.all)
   var bends = job.sheet().example.bends

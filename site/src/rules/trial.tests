@@ -70,3 +70,13 @@ test "a crooked back-to-back that fits still passes, with no debrief" {
   tried = run(Job.back_to_back.sheet(), made)
   expect tried.passes() and tried.debrief is none
 }
+
+test "a bend that's left out of the middle is missing, and the good one after it isn't blamed" {
+  made = piece([bend("14", 31), bend("36", 31, roll: 180), bend("44", 31)], cut: "62")
+  expect told(:wide_saddle, made) == ("A bend is missing.", answer(:wide_saddle))
+}
+
+test "a stray bend isn't told to move onto a good one" {
+  made = piece([bend("2", 20), bend("7 3/8", 93), bend("30", 20)], cut: "46")
+  expect told(:stub, made) == ("Bend 1 shouldn't be there.", answer(:stub))
+}
