@@ -4,7 +4,8 @@ import vectors { vec3 }
 import ./bender { Bend, Lineup, Roll }
 import ./inches { Sixteenths }
 import ./pipe { Pipe }
-import ./shape { Point }
+import ./shape { Point, Shape }
+import ./spinning
 import ./wall { Facing, Wall, WallBox, block, drain, endless }
 
 pub table Job    | title: Str {
@@ -50,6 +51,15 @@ pub fn Job.sheet(self) -> Sheet {
     :home_run => home_run()
   }
 }
+
+// A proof can't follow the floating point, so the compiler fits each worked answer to its wall.
+const jobs_whose_answer_passes = Job.all.filter(job => {
+  sheet = job.sheet()
+  sheet.example.total_degrees() <= sheet.wall.allowance
+    and spinning.find_seating(sheet.wall, Shape(sheet.example)) is not none
+})
+
+pub proof fn every_worked_answer_passes(job: Job) { claim jobs_whose_answer_passes.has(job) }
 
 fn stub() -> Sheet {
   Sheet {

@@ -20,6 +20,7 @@ pub fn Repair.works_on(self, wall: Wall) -> Bool {
 // example. So someone who has found their own way isn't blamed for that.
 pub fn nearest(sheet: Sheet, pipe: Pipe) -> Repair? {
   claim if result is some(repair) { repair.works_on(sheet.wall) }
+  claim if fitting.passes(sheet.wall, sheet.example) { result is not none }
 
   best_of(sheet.wall, pipe, [pipe.bends])
     else cut_to_suit(sheet.wall, pipe, angles_put_back(pipe.bends, sheet.example))
@@ -27,6 +28,14 @@ pub fn nearest(sheet: Sheet, pipe: Pipe) -> Repair? {
     else best_of(sheet.wall, pipe, single_changes(pipe.bends, sheet.example))
     else first_of(sheet.wall, pipe, slides(pipe.bends, sheet.example))
     else first_of(sheet.wall, pipe, grafts(pipe.bends, sheet.example))
+    else as_worked(sheet)
+}
+
+// The example just as it is. Aiming can miss a pipe that passes, but the fitting can't.
+fn as_worked(sheet: Sheet) -> Repair? {
+  if sheet.example.total_degrees() > sheet.wall.allowance { return none }
+  seating = try fitting.find_seating(sheet.wall, Shape(sheet.example))
+  Repair { pipe: sheet.example, seating }
 }
 
 // A proposal that has been bent, cut to suit, and held with its red end in one box.

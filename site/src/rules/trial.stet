@@ -37,6 +37,11 @@ pub fn run(sheet: Sheet, pipe: Pipe) -> Trial {
     found.fault == debrief.first_fault(pipe, found.repair.pipe)
   }
 
+  // Every failed pipe gets a debrief, on a job whose worked answer passes.
+  claim if fitting.passes(sheet.wall, sheet.example) {
+    result.passes() or result.debrief is not none
+  }
+
   bent = Shape(pipe)
   fitted = fitting.find_seating(sheet.wall, bent)
   is_within_allowance = pipe.total_degrees() <= sheet.wall.allowance

@@ -80,3 +80,13 @@ test "a stray bend isn't told to move onto a good one" {
   made = piece([bend("2", 20), bend("7 3/8", 93), bend("30", 20)], cut: "46")
   expect told(:stub, made) == ("Bend 1 shouldn't be there.", answer(:stub))
 }
+
+// Aiming only tries a saddle at quarter turns, and the panel makes this one lean between them.
+test "a pipe gets a debrief even if aiming can't seat the worked answer" {
+  var sheet = Job.saddle.sheet()
+  sheet.wall.fixtures = [
+    wall.block(:duct, (32.5, 33.5), (0.0, 40.0), 1.0),
+    wall.block(:panel, (32.5, 33.5), (0.0, 20.5), 8.0),
+  ]
+  expect run(sheet, Pipe()).debrief?.repair.pipe == sheet.example
+}
