@@ -1,5 +1,6 @@
+import random
 import ./bender { Bend }
-import ./helpers { piece }
+import ./helpers { near_answer, piece }
 import ./jobs { Job }
 
 // Sliding the bends along takes a pipe from fitting, through only just fitting, to hitting or
@@ -18,4 +19,10 @@ test "skipping spins finds a seating just when trying them all does" {
     pipe.cut(sheet.example.length + error)
     expect (find_seating(sheet.wall, Shape(pipe)) is not none) == fitting.passes(sheet.wall, pipe)
   }
+}
+
+test "skipping spins loses no drawn pipe that fits" (job: Job, seed: u64) {
+  var rng = random.new(seed)
+  (job_wall, bent) = (job.sheet().wall, Shape(near_answer(edit rng, job)))
+  expect (find_seating(job_wall, bent) is none) == (fitting.find_seating(job_wall, bent) is none)
 }

@@ -1,7 +1,11 @@
+import random { Rng }
 import ./advice
 import ./bender { Bend, Lineup }
-import ./helpers { bend, length, piece }
+import ./helpers { any_bend, any_pipe, bend, length, near_answer, piece, worked_answer }
+import ./inches
 import ./jobs { Job }
+import ./model { lenient }
+import ./wall { Side }
 
 const on_star = Lineup { symbol: :star, hook: :far }
 
@@ -89,4 +93,93 @@ test "a pipe gets a debrief even if aiming can't seat the worked answer" {
     wall.block(:panel, (32.5, 33.5), (0.0, 20.5), 8.0),
   ]
   expect run(sheet, Pipe()).debrief?.repair.pipe == sheet.example
+}
+
+// A worked answer with some bends skipped, some that slipped and some strays, cut to any length.
+fn botched(edit rng: Rng, job: Job) -> Pipe {
+  var pipe = Pipe()
+  for planned in worked_answer(job, Side.all[rng.below(2)], rng.below(72) * 5) {
+    stray = Bend { ..any_bend(edit rng), roll: rng.below(72) * 5 }
+    bends: List<Bend> = match rng.below(10) {
+      0 | 1 => []
+      2 => [planned, stray]
+      3 => [Bend { ..planned, mark: planned.mark + rng.between(-48, 48) }]
+      4 => [Bend { ..planned, lineup: stray.lineup, pull: stray.pull }]
+      5 => [Bend { ..planned, roll: stray.roll }]
+      else => [planned]
+    }
+
+    pipe = Pipe.with_bends(pipe.bends + bends) else continue
+  }
+
+  pipe.cut(rng.below(pipe.length)) catch _ {}
+  pipe
+}
+
+// Makes the drawn pipe at the bench as the debrief's card says to, on a new stick only if need be.
+fn follow_debrief(made: Pipe, drawn: Pipe) -> Pipe {
+  good_bends = made.bends[..repair.shared_count(made.bends, drawn.bends)]
+  var pipe = if debrief.is_spoiled(made, drawn) { piece(good_bends) } else { made }
+  for wanted in drawn.bends {
+    if pipe.bends.has(wanted) { continue }
+    pipe.add_mark(wanted.mark)
+    pipe.bend(wanted)
+  }
+
+  if pipe.length != drawn.length { pipe.cut(drawn.length) }
+  pipe
+}
+
+fn expect_sound_debrief(job: Job, made: Pipe) {
+  tried = run(job.sheet(), made)
+  expect tried.passes() == (tried.debrief is none)
+  found = tried.debrief else return
+  drawn = found.repair.pipe
+  expect model.judge(job.sheet().wall, follow_debrief(made, drawn), lenient) == :passes
+  if made.bends.all(it => it.roll % 5 == 0) { expect drawn.bends.all(it => it.roll % 5 == 0) }
+
+  // Pulls of 35° and 36° keep the same angle, and nobody should hear that they're 0° under.
+  if found.fault is :wrong(:angle, pulled, wanted) { expect pulled.degrees() != wanted.degrees() }
+  expect found.fault != :cut(made.length)
+}
+
+test "any pipe that fails, cut to any length, gets a debrief that can be followed" (
+  job: Job,
+  seed: u64,
+) {
+  set_time_limit(120s)
+  var rng = random.new(seed)
+  expect_sound_debrief(job, any_pipe(edit rng))
+}
+
+test "a botched or nearly right answer gets a debrief that can be followed" (job: Job, seed: u64) {
+  set_time_limit(120s)
+  var rng = random.new(seed)
+  expect_sound_debrief(job, botched(edit rng, job))
+  expect_sound_debrief(job, near_answer(edit rng, job))
+}
+
+test "the least that the saw can leave gets a debrief that can be followed" {
+  expect_sound_debrief(
+    each(Job.all),
+    each(piece([], cut: "1/16"), piece([bend("0", 2)], cut: "1/8")),
+  )
+}
+
+test "a trial lists just the obstacles that the model hits" (job: Job, seed: u64) {
+  set_time_limit(120s)
+  var rng = random.new(seed)
+  (sheet, made) = (job.sheet(), botched(edit rng, job))
+  seating = Seating { end: :red, side: Side.all[rng.below(2)], spin: rng.below(1440) }
+  hits = collisions(sheet.wall, Shape(made), seating)
+  frame = model.seat(sheet.wall, seating)
+  points = model.walk(made, :red).points.map(point => frame.place(point))
+  for obstacle in sheet.wall.obstacles() {
+    air = points.map(point => model.air_round(obstacle.solid, point))
+    match hits.filter(hit => hit.kind == obstacle.kind) {
+      [] => expect air.all(it => it > -lenient)
+      [hit] => expect air[inches.to_sixteenths(hit.distance)].abs() < 1.0 / 16.0
+      else => panic("an obstacle is listed twice")
+    }
+  }
 }
