@@ -48,6 +48,12 @@ pub Bend is Json
 pub fn after_springback(pull: Pull) -> Int {
   claim 0 <= result and pull - 3 <= result <= pull
   claim if pull > 0 { result < pull }
+  claim pull - result == match pull {
+    0 => 0
+    1..=35 => 1
+    36..=70 => 2
+    else => 3
+  }
 
   pull - (pull + 34) / 35
 }

@@ -45,7 +45,12 @@ pub fn arrival(wall: Wall, bent: Shape, seating: Seating) -> Arrival {
   Arrival { at: end.at, gap: end.at - target.at, skew: (skew * 1000.0).round() / 1000.0 }
 }
 
-pub fn Arrival.reaches(self) -> Bool { @gap.length() <= max_gap and @skew <= max_skew }
+pub fn Arrival.reaches(self) -> Bool {
+  // These are README.md's figures, so that a change to a constant can't go unnoticed.
+  claim result == (@gap.length() <= 0.5 and @skew <= 5.0)
+
+  @gap.length() <= max_gap and @skew <= max_skew
+}
 
 // How far from its red end the pipe first touches the obstacle, if it does.
 pub fn first_contact(bent: Shape, place: Pose, obstacle: Obstacle) -> F64? {

@@ -35,6 +35,11 @@ pub type Pipe {
   claim every later in 0..@bends.size {
     every earlier in 0..later { @bends[earlier].end() <= @bends[later].start() }
   }
+  // No mark has two bends.
+  // allow(slow-guard): a stick only has room for so many bends.
+  claim every later in 0..@bends.size {
+    every earlier in 0..later { @bends[earlier].mark != @bends[later].mark }
+  }
 
 pub Pipe is Json
 
@@ -43,6 +48,12 @@ pub fn Pipe.new() -> Pipe { Pipe { length: inches.stick_length, marks: [], bends
 
 // A whole stick with these bends in it, if they can all be made.
 pub fn Pipe.with_bends(bends: [Bend]) -> Pipe? {
+  claim if result is some(made) {
+    made.length == inches.stick_length
+      and every bend in bends { made.bends.has(bend) }
+      and every bend in made.bends { bends.has(bend) }
+  }
+
   var pipe = Pipe()
   for bend in bends {
     pipe.add_mark(bend.mark) catch _ { return none }
@@ -63,6 +74,8 @@ pub fn Pipe.number_of(self, mark: Sixteenths) -> Int { @marks.count(other => oth
 
 pub fn Pipe.add_mark(edit self, mark: Sixteenths) {
   claim if fails { identical(self, old self) } else { @marks.has(mark) }
+  claim succeeds == (mark <= @length and not (old @marks).has(mark))
+  claim if succeeds { @marks == old @marks + [mark] }
   claim @length == old @length and @bends == old @bends
 
   if mark > @length { fail Refusal.off_the_pipe }
@@ -72,6 +85,8 @@ pub fn Pipe.add_mark(edit self, mark: Sixteenths) {
 
 pub fn Pipe.erase_mark(edit self, mark: Sixteenths) {
   claim if fails { identical(self, old self) } else { not @marks.has(mark) }
+  claim succeeds == every bend in @bends { bend.mark != mark }
+  claim every other in old @marks { other == mark or @marks.has(other) }
   claim @length == old @length and @bends == old @bends
 
   if @bends.any(bend => bend.mark == mark) { fail Refusal.mark_is_bent }
@@ -83,6 +98,16 @@ pub fn Pipe.bend(edit self, bend: Bend) {
   claim if fails { identical(self, old self) } else { @bends.has(bend) }
   claim @length == old @length and @marks == old @marks
   claim every other in old @bends { other.mark == bend.mark or @bends.has(other) }
+
+  // A bend that's pulled further isn't counted twice, and no other bend appears.
+  claim if succeeds {
+    every other in @bends {
+      other == bend or (other.mark != bend.mark and (old @bends).has(other))
+    }
+  }
+
+  // Steel can't be pulled back, so no pull wins back any of the allowance.
+  claim if succeeds { @total_degrees() > old @total_degrees() }
 
   // A first bend at a mark is never refused if there's straight pipe for it.
   spec is_on_pipe = 0 <= bend.start() and bend.end() <= to_ticks(old @length)
@@ -100,10 +125,19 @@ pub fn Pipe.bend(edit self, bend: Bend) {
     if bend.degrees() <= begun.degrees() { fail Refusal.not_further }
   }
 
+  prove every other in others { other.mark != bend.mark and @bends.has(other) }
+  prove every later in 0..others.size {
+    every earlier in 0..later {
+      others[earlier].end() <= others[later].start() and others[earlier].mark != others[later].mark
+    }
+  }
+
   if bend.degrees() == 0 { fail Refusal.too_gentle }
   if bend.start() < 0 or bend.end() > to_ticks(@length) { fail Refusal.runs_off_the_end }
   next = others.find_where(other => other.end() > bend.start()) else others.size
   if next < others.size and others[next].start() < bend.end() { fail Refusal.overlaps }
+  prove every i in 0..next { others[i].end() <= bend.start() }
+  prove every i in next..others.size { bend.end() <= others[i].start() }
   others.insert(next, bend)
   @bends = others
 }
@@ -112,6 +146,14 @@ pub fn Pipe.bend(edit self, bend: Bend) {
 pub fn Pipe.cut(edit self, length: Sixteenths) {
   claim if fails { identical(self, old self) } else { @length == length < old @length }
   claim @bends == old @bends
+  claim if succeeds { @marks == (old @marks).filter(mark => mark <= length) }
+
+  // The saw makes any cut that leaves some pipe, and spares every bend and its mark.
+  spec spares_bends = every bend in old @bends {
+    bend.end() <= to_ticks(length) and bend.mark <= length
+  }
+
+  claim succeeds == (0 < length < old @length and spares_bends)
 
   if length >= @length { fail Refusal.not_shorter }
   if length == 0 { fail Refusal.nothing_left }

@@ -48,3 +48,10 @@ test "a cut takes the marks beyond it, and spares the bends" {
   expect pipe.add_mark(7 * 16) fails Refusal.already_marked
   expect pipe.erase_mark(7 * 16) fails Refusal.mark_is_bent
 }
+
+test "a saved pipe can't have two bends at one mark" {
+  before = Bend { mark: 319, lineup: Lineup { hook: :far }, pull: 31 }
+  pipe = Pipe.with_bends([before, Bend { mark: 320, pull: 31 }]) else panic("both have room")
+  expect json.try_decode<Pipe>(json.encode(pipe)) == pipe
+  expect json.try_decode<Pipe>(json.encode(pipe).replace(`"mark":319`, `"mark":320`)) is none
+}
