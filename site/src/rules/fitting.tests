@@ -173,3 +173,15 @@ test "a tip that's buried by over 1/128 of an inch is a contact" {
   face = held.transform_point(bent.far_end.at).x + bender.pipe_radius - depth
   expect first_contact(bent, held, block(:duct, (face, 70.0), (0.0, 40.0), 6.0)) is not none
 }
+
+// Drawn pipes seldom graze these two, so the model says little about just where they are.
+test "a pipe may lie against the wall or the floor, but not in either" {
+  (up, out, clears) = each((0.354, 0.354, true), (0.352, 9.0, false), (9.0, 0.352, false))
+  in_line = Wall {
+    ..corner,
+    left: WallBox { name: "left", knockout: vec3(18.0, up, out), facing: :right },
+    right: WallBox { name: "right", knockout: vec3(54.0, up, out), facing: :left },
+  }
+
+  expect passes(in_line, piece([], cut: "36")) == clears
+}

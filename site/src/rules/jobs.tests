@@ -43,3 +43,14 @@ test "an offset passes at 30 or 45 degrees, but two 60s are over the allowance" 
   expect not fitting.passes(offset_wall, steep)
   expect fitting.passes(Wall { ..offset_wall, allowance: 120 }, steep)
 }
+
+test "each landmark that can be measured to is on the surface of a fixture" {
+  sheet = each(Job.all).sheet()
+  steps = [shape.x_axis, shape.y_axis, shape.z_axis].flat_map(axis => [axis * 0.01, axis * -0.01])
+  for landmark in sheet.landmarks {
+    expect sheet.wall.fixtures.any(fixture => {
+      fixture.solid.distance_to(landmark.at) == 0.0
+        and steps.any(step => fixture.solid.distance_to(landmark.at + step) > 0.0)
+    })
+  }
+}
