@@ -9,6 +9,9 @@ import ./fitting
 pub data Finding { is_met: Bool, text: Text }
 
 pub fn of(trial: Trial, wall: Wall, pipe: Pipe) -> List<Finding> {
+  // The ticks never disagree with the verdict above them.
+  claim result.size == 3 and result.all(finding => finding.is_met) == trial.passes()
+
   [
     Finding { is_met: trial.arrival.reaches(), text: reach(trial, wall) },
     Finding { is_met: trial.collisions.is_empty(), text: clearance(trial) },

@@ -28,6 +28,12 @@ pub fn run(sheet: Sheet, pipe: Pipe) -> Trial {
   // The three checks that are shown are all met just when some way of holding the pipe passes.
   claim result.passes() == fitting.passes(sheet.wall, pipe)
 
+  // Each check is true of the pipe that was made, held the way that it's shown.
+  claim result.arrival.reaches()
+    == fitting.arrival(sheet.wall, Shape(pipe), result.seating).reaches()
+  claim result.collisions.is_empty() == fitting.is_clear(sheet.wall, Shape(pipe), result.seating)
+  claim result.is_within_allowance == (pipe.total_degrees() <= sheet.wall.allowance)
+
   // Nobody is blamed for a good pipe, or told to make one that wouldn't pass.
   claim if result.debrief is some(found) {
     not result.passes() and found.repair.works_on(sheet.wall)

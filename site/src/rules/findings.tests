@@ -1,0 +1,42 @@
+import vectors { vec3 }
+import ./fitting { Arrival, Seating }
+import ./jobs { Job }
+import ./trial { Collision }
+import ./wall { Side }
+
+// What's said on the stub-up's wall, whose switch box faces down and whose outlet box faces left.
+fn said(side: Side, gap: Point, skew: F64 = 0.0, collisions: List<Collision> = []) -> List<Text> {
+  tried = Trial {
+    seating: Seating { end: :red, side, spin: 0 },
+    arrival: Arrival { at: Point.zero(), gap, skew },
+    collisions,
+    is_within_allowance: true,
+    debrief: none,
+  }
+
+  of(tried, Job.stub.sheet().wall, Pipe()).map(finding => finding.text)
+}
+
+test "a miss names the box that the pipe isn't seated in, and each way that it's off" {
+  expect said(:left, vec3(1.0, 2.0, 3.0))[0]
+    == `Misses the outlet box: 1" too long, 2" too high, 3" too far out.`
+  expect said(:right, vec3(-1.0, -2.0, -3.0))[0]
+    == `Misses the switch box: 2" short, 1" too far left, 3" too far in.`
+}
+
+test "a skew that's just too much isn't shown as one that's allowed" {
+  expect said(:left, Point.zero(), skew: 5.001)[0] == "Misses the outlet box: 6° out of square."
+}
+
+test "a pipe that reaches is told how near it came" {
+  expect said(:left, vec3(0.15, 0.2, 0.0))[0] == `Reaches both boxes, 1/4" from dead on.`
+}
+
+test "collisions are told in order from the red end" {
+  hits: List<Collision> = [
+    Collision { kind: :panel, distance: 30.6 },
+    Collision { kind: :wall, distance: 8.2 },
+  ]
+  expect said(:left, Point.zero(), collisions: hits)[1]
+    == `Hits the wall about 8" and the panel about 31" from the red end.`
+}
