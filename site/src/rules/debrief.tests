@@ -21,6 +21,17 @@ test "good bends on the wrong length blame the cut" {
   expect fault_in(:stub, piece([bend("7 3/8", 93)], cut: each("44", "100"))) == :cut(length("46"))
 }
 
+test "any worked answer that's cut wrong is told just that" (
+  job: Job,
+  side: Side,
+  turn: Roll,
+  cut: Sixteenths,
+) {
+  var made = piece(worked_answer(job, side, turn))
+  made.cut(cut) catch _ {}
+  expect fitting.passes(job.sheet().wall, made) or fault_in(job, made) is :cut(_)
+}
+
 test "forgetting the take-up blames the mark, from whichever box it was measured" {
   (marked, wanted) = each(("12 3/8", "7 3/8"), ("36 3/8", "31 3/8"))
   expect fault_in(:stub, piece([bend(marked, 93)]))
