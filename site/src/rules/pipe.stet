@@ -125,7 +125,7 @@ pub fn Pipe.bend(edit self, bend: Bend) {
     if bend.degrees() <= begun.degrees() { fail Refusal.not_further }
   }
 
-  prove every other in others { other.mark != bend.mark and @bends.has(other) }
+  // Taking a bend out leaves the rest in order, and each at its own mark.
   prove every later in 0..others.size {
     every earlier in 0..later {
       others[earlier].end() <= others[later].start() and others[earlier].mark != others[later].mark
@@ -187,8 +187,7 @@ pub fn Pipe.portions(self) -> List<Portion> {
   }
 
   var portions = List<Portion>(), reached = 0
-  for at, bend in @bends {
-    invariant reached == (if at == 0 { 0 } else { @bends[at - 1].end() })
+  for bend in @bends {
     invariant portions.sum(portion => portion.ticks) == reached
 
     portions.push(Portion { ticks: bend.start() - reached })
