@@ -27,13 +27,16 @@ Drag any picture to look round it. Press `?` for help and the keys.
 
 Where the brief is silent, the page does this:
 
-- The pipe is ten feet of half-inch EMT, and the bender takes up 5". Lengths go to a sixteenth of an
-  inch, and rolls to 5°.
+- The pipe is ten feet of half-inch EMT, 0.706" across. The bender takes up 5", and each degree of a
+  curve uses 0.0811". Lengths go to a sixteenth of an inch, and rolls to 5°.
+- A curve starts at the arrow and grows away from the hook. The notch is at the middle of a 45, and the
+  star is one take-up short of the end of a 90. A roll is clockwise, as seen from the red end.
 - Springback is 1° on a pull of up to 35°, 2° up to 70°, and 3° past that. That's a teaching model,
   and wasn't measured. It's the angle that's kept that counts toward the allowance.
 - A pipe *reaches* if, with one end in a box, the other is within 1/2" and 5° of the second knockout.
   Each end is tried in each box, spun in steps of a quarter of a degree.
-- The wall and the floor are obstacles. The boxes and the pipe itself aren't.
+- The wall and the floor are obstacles. The boxes and the pipe itself aren't. A pipe *clears* an
+  obstacle if the line down its middle stays half the pipe's width away.
 
 ### What the debrief names
 
@@ -60,28 +63,61 @@ each hook is turned round. Whatever length a failed pipe is cut to, the first of
 
 ## What's proved
 
-These are claims in site/src/rules. They're about calls that return, and don't rule out a panic.
+These are claims in site/src/rules. They're about calls that return, and don't rule out a panic or a
+search that never ends.
 
-- The portions add up exactly to the cut length, and none is negative. The rounded figures for them
-  add up too.
-- Every curve lies on the pipe, and no two overlap. A first bend at a mark is accepted whenever it's
-  pulled past 1° and there's straight pipe for it. A mark, bend or cut that's refused changes nothing.
+**The pipe**
+
+- The portions add up exactly to the cut length, and none is negative. Each curve is as long as its
+  bend, and each straight runs from one curve or end to the next.
+- The rounded figures add up too. Each is within a sixteenth of its own portion, and those up to any
+  point add up to the nearest sixteenth there.
+- Every curve lies on the pipe, no two overlap, and no mark has two bends. Just where a lineup puts its
+  curve is only tested.
+- Springback is as it's given above. Roll and lineup never change a bend's degrees, and every pull
+  that's accepted adds to the total.
+- A first bend at a mark is accepted whenever it's pulled past 1° and there's straight pipe for it. A
+  mark is accepted just when it's new and on the pipe, and a cut just when it shortens the pipe, leaves
+  some, and spares each bend and its mark. A mark, bend or cut that's refused changes nothing.
+
+**The trial fitting**
+
 - A pipe passes just when one of the ways of holding it reaches and is clear, and the whole degrees
-  that its bends kept add up to no more than the allowance. Roll and lineup never change a bend's
-  degrees. Working out the shape, and whether it reaches or is clear, is only tested.
-- A trial's three checks are all met just when the pipe passes.
-- A passing pipe gets no debrief, and the pipe that a debrief recommends fits within the allowance.
-  That holds because each one is checked by the fitting before it's offered.
+  that its bends kept add up to no more than the allowance. To reach is to have a gap of at most 1/2"
+  and a skew of at most 5°. Working out the shape, the gap, the skew and what's hit is only tested.
+- A trial's three checks are about your pipe, held as the trial holds it. They're all met just when the
+  pipe passes.
+
+**The debrief**
+
+- A passing pipe gets no debrief. Every failed pipe gets one, on any job whose worked answer passes.
+  The compiler fits each of the eight worked answers to its wall, and a claim fails unless all pass.
+- The pipe that a debrief recommends fits within the allowance. That holds because each one is checked
+  by the fitting before it's offered. Choosing among the pipes that fit is only tested.
+- A bend that's blamed is one of yours that the recommended pipe doesn't have. A bend that's asked for
+  is one of the recommended pipe's that you don't have.
 - If the recommended pipe changes just one bend, that's the one blamed. Otherwise, a bend that's
-  blamed is the first that differs from it. Choosing the pipe to recommend is only tested.
+  blamed is the first that differs from it, and one that's called missing comes before any that has to
+  change. The length is blamed just when the bends are the same, and the recommended pipe's is asked for.
+- The slip that's named is the first of mark, lineup, roll and pull that really differs.
+
+## What's checked as the page runs
+
+- A saved pipe is set aside if a curve is off the pipe, two overlap, or a bend has no mark of its own.
 
 ## What's only tested
 
-- The geometry, which uses floating point: the shape, the gap at the box, and collisions. A graze
-  that's under 1/128" deep can be missed.
-- That every failed pipe gets a debrief, and that it follows the rule above.
-- That each job's worked answer passes.
-- Reading and writing lengths, measuring the wall, and all that the page draws, says and saves.
+- The geometry, which uses floating point. rules/model.tests is a second, plain version that shares no
+  code with it. On drawn pipes, the two have to agree on the shape and the gap to 0.002", and on
+  clearing and passing unless a pipe is within 0.003" or 0.003° of a limit. The fitting can miss a graze
+  that's under 1/128" deep.
+- That the recommended pipe follows the rule above.
+- That it can be made at the bench, with rolls in steps of 5°. That's tried on pipes near to and far
+  from a worked answer, cut to any length.
+- That a pull that's blamed kept another angle than the one asked for (35° and 36° keep the same), and
+  that a length that's blamed isn't the one asked for.
+- The words of the checks and the debrief, and the lengths and mark numbers in them.
+- Reading and writing lengths, measuring the wall, and all that the page draws and saves.
 
 ## The code
 
