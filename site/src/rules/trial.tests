@@ -80,6 +80,21 @@ test "a bend that's left out of the middle is missing, and the good one after it
   expect told(:wide_saddle, made) == ("A bend is missing.", answer(:wide_saddle))
 }
 
+// The job's sheet has the center bent first, and then the mark that's nearer the red end.
+test "a saddle that's tried partway through its worked answer only has bends missing" {
+  bends = answer(:saddle).bends
+  made = each(piece([bends[1]]), piece([bends[1], bends[0]]))
+  (headline, drawn) = told(:saddle, made)
+  expect headline == "A bend is missing."
+  expect drawn.bends == bends
+}
+
+test "the first half of an offset of 45s isn't blamed for differing from the example's 30" {
+  (headline, drawn) = told(:offset, piece([bend("10", 47)]))
+  expect headline == "A bend is missing."
+  expect drawn.bends.map(it => it.pull) == [47, 47]
+}
+
 test "a stray bend isn't told to move onto a good one" {
   made = piece([bend("2", 20), bend("7 3/8", 93), bend("30", 20)], cut: "46")
   expect told(:stub, made) == ("Bend 1 shouldn't be there.", answer(:stub))
