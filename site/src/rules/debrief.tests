@@ -238,3 +238,43 @@ test "angles within 10° of the worked answer's are put back to it, if the pipe 
 
 // This offset passes, but not at the length and spin that aiming it gives.
 test "angles are put back on a route that only just fits" { expect_angles_put_back(:offset, 0, 0) }
+
+// Stops partway through a good route, at each point of each order that it could be bent in.
+fn expect_only_missing(job: Job, route: [Bend], cut: Sixteenths) {
+  var stages: List<List<Bend>> = [[]]
+  for next in route { stages += stages.map(done => done + [next]) }
+  for done in stages.filter(it => it.size < route.size) {
+    var made = piece(done)
+    made.cut(cut) catch _ {}
+    drawn = repair_of(job, made)
+    expect done.filter(good => not drawn.bends.has(good)) == []
+    expect first_fault(made, drawn) is :missing(_)
+  }
+}
+
+test "any part of a worked answer only has bends missing" (
+  job: Job,
+  side: Side,
+  turn: Roll,
+  cut: Sixteenths,
+) {
+  set_time_limit(120s)
+  expect_only_missing(job, worked_answer(job, side, turn), cut)
+}
+
+test "any part of a route that's slid along the pipe only has bends missing" {
+  job = each(Job.offset, Job.back_to_back, Job.saddle, Job.wide_saddle, Job.home_run)
+  slide = each(-7, 1, 7)
+  route = worked_answer(job, each(Side.all), 35).map(it => Bend { ..it, mark: it.mark + slide })
+  expect fault_in(job, piece(route)) is :cut(_)
+  expect_only_missing(job, route, 0)
+}
+
+test "either half of an offset at any angle only has the other missing" {
+  degrees = each(18..=50)
+  first = bend("3", bender.pull_for(degrees), roll: 270)
+  spacing = inches.to_sixteenths(6.0 / F64(degrees).to_radians().sin())
+  route = [first, Bend { ..first, mark: first.mark + spacing, roll: 90 }]
+  expect fault_in(:offset, piece(route)) is :cut(_)
+  expect_only_missing(:offset, route, 0)
+}
