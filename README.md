@@ -57,6 +57,8 @@ each hook is turned round. Whatever length a failed pipe is cut to, the first of
 - If its bends are the worked answer's except for one mark, one lineup or one pull, that's named, and
   the drawn pipe leaves the other bends alone. That holds for a mark that has slipped past another. A
   stub whose slip could be either its mark or its lineup is told of the lineup.
+- If its bends are some of the worked answer's, or half of an offset at any angle, and the rest would
+  make it pass, it's told that a bend is missing. The drawn pipe keeps all that are made.
 - **Any other pipe is offered a mend, which may not be at the slip.** Small changes are tried first,
   so you aren't blamed for finding your own route. If either of two bends could be changed to the same
   effect, the later is named, since the pipe could still have been saved until then.

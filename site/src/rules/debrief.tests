@@ -248,7 +248,13 @@ fn expect_only_missing(job: Job, route: [Bend], cut: Sixteenths) {
     made.cut(cut) catch _ {}
     drawn = repair_of(job, made)
     expect done.filter(good => not drawn.bends.has(good)) == []
-    expect first_fault(made, drawn) is :missing(_)
+
+    // The home run's 90s, with just one outer bend of its saddle, make a route of their own.
+    if drawn.bends == made.bends {
+      expect fitting.passes(job.sheet().wall, drawn)
+    } else {
+      expect first_fault(made, drawn) is :missing(_)
+    }
   }
 }
 

@@ -15,9 +15,9 @@ pub fn Repair.works_on(self, wall: Wall) -> Bool {
   @pipe.total_degrees() <= wall.allowance and fitting.fits(wall, Shape(@pipe), @seating)
 }
 
-// Putting a slip back to the job's example comes before making up for it somewhere else. For any
-// other pipe, smaller changes are tried first, and only the last resort takes bends from the
-// example. So someone who has found their own way isn't blamed for that.
+// Putting a slip back to the job's example comes before making up for it somewhere else, and so
+// does finishing a pipe that's only begun. For any other pipe, smaller changes are tried first, and
+// only the last resort swaps its bends for the example's.
 pub fn nearest(sheet: Sheet, pipe: Pipe) -> Repair? {
   claim if result is some(repair) { repair.works_on(sheet.wall) }
   claim if fitting.passes(sheet.wall, sheet.example) { result is not none }
@@ -25,6 +25,8 @@ pub fn nearest(sheet: Sheet, pipe: Pipe) -> Repair? {
   best_of(sheet.wall, pipe, [pipe.bends])
     else cut_to_suit(sheet.wall, pipe, angles_put_back(pipe.bends, sheet.example))
     else best_of(sheet.wall, pipe, one_slip_undone(pipe.bends, sheet.example))
+    else best_of(sheet.wall, pipe, completions(pipe.bends, sheet.example))
+    else best_of(sheet.wall, pipe, finished_offsets(pipe.bends, sheet.example))
     else best_of(sheet.wall, pipe, single_changes(pipe.bends, sheet.example))
     else first_of(sheet.wall, pipe, slides(pipe.bends, sheet.example))
     else first_of(sheet.wall, pipe, grafts(pipe.bends, sheet.example))
@@ -235,6 +237,15 @@ fn both_ways(example: Pipe) -> List<List<Bend>> {
   [example.bends, backward]
 }
 
+fn rolled(bends: [Bend], turn: Int) -> List<Bend> {
+  bends.map(bend => Bend { ..bend, roll: (bend.roll + turn).floor_mod(360) })
+}
+
+// A bend whose mark would leave the stick is dropped.
+fn slid(bends: [Bend], shift: Int) -> List<Bend> {
+  bends.filter_map(bend => Sixteenths.of(bend.mark + shift).map(mark => Bend { ..bend, mark }))
+}
+
 // An angle within this many degrees of the example's was meant to be that angle.
 const near_angle = 10
 
@@ -260,8 +271,7 @@ fn one_slip_undone(bends: List<Bend>, example: Pipe) -> List<List<Bend>> {
   for plan in both_ways(example) {
     // A mark can slip past its neighbors, so any of the bends may be the plan's first.
     for first in bends {
-      turn = first.roll - plan[0].roll
-      turned = plan.map(bend => Bend { ..bend, roll: (bend.roll + turn).floor_mod(360) })
+      turned = rolled(plan, first.roll - plan[0].roll)
       (made, planned) = lone_swap(bends, turned) else continue
       if is_one_slip(made, planned) { proposals.push(turned) }
     }
@@ -281,13 +291,31 @@ fn is_one_slip(made: Bend, planned: Bend) -> Bool {
     or planned == Bend { ..made, pull: planned.pull }
 }
 
+// All of these bends, with those of the example's that are still to come. Bends are made in any
+// order, so each stands for the planned one that's nearest to it.
+fn completions(bends: List<Bend>, example: Pipe) -> List<List<Bend>> {
+  if bends.is_empty() or bends.size >= example.bends.size { return [] }
+  both_ways(example).map(plan => {
+    done = bends.map(bend => {
+      plan.min_by(planned => (planned.mark - bend.mark).abs()) else panic("a plan has bends")
+    })
+
+    rest = rolled(plan.filter(planned => not done.has(planned)), bends[0].roll - done[0].roll)
+    bends + slid(rest, inches.nearest_sixteenth(bends[0].start() - done[0].start()))
+  })
+}
+
+// A lone bend of any angle may be half of an offset, whose other half is equal and opposite.
+fn finished_offsets(bends: List<Bend>, example: Pipe) -> List<List<Bend>> {
+  [opposite] = rolled(bends, 180) else return []
+  List.filled_by(example.length, mark => bends + [Bend { ..opposite, mark }])
+}
+
 // The same bends, moved along together until they're centered where the example's are.
 fn slides(bends: List<Bend>, example: Pipe) -> List<List<Bend>> {
   if bends.is_empty() { return [] }
   shifts = both_ways(example).map(plan => inches.nearest_sixteenth(middle(plan) - middle(bends)))
-  shifts.sorted_by(shift => shift.abs()).map(shift => {
-    bends.filter_map(bend => Sixteenths.of(bend.mark + shift).map(mark => Bend { ..bend, mark }))
-  })
+  shifts.sorted_by(shift => shift.abs()).map(shift => slid(bends, shift))
 }
 
 fn middle(bends: [Bend]) -> Int { (bends[0].start() + bends[bends.size - 1].end()) / 2 }
