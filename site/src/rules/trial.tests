@@ -37,6 +37,14 @@ test "a home run with its last mark too far along is blamed on mark 5" {
     == (`Mark 5 is 2" too far from the red end.`, answer(:home_run))
 }
 
+test "a home run with one bend rolled wrong is blamed on that roll" {
+  (i, roll) = each((1, 90), (2, 95), (0, 10))
+  var bends = answer(:home_run).bends
+  bends[i].roll = roll
+  expect told(:home_run, piece(bends, cut: "77 1/8"))
+    == ("Bend {i + 1} is rolled wrong.", answer(:home_run))
+}
+
 test "a saddle with its center mark too far along is blamed on mark 2" {
   var bends = answer(:saddle).bends
   bends[1].mark = length("26 9/16")
