@@ -121,6 +121,9 @@ fn expect_traced(job: Job, answer: [Bend], i: Int, slip: Slip, stray: Bend, cut:
   is_mirrored = job == :stub and bends[0].mark == job.sheet().example.length - answer[0].mark
   expected = if is_mirrored { Slip.lineup } else { slip }
 
+  // If there are only two bends, turning either one gives the same shape, and the later is named.
+  culprit = bends[if slip == :roll and bends.size == 2 { 1 } else { i }]
+
   var made = Pipe.with_bends(bends) else return
   made.cut(cut) catch _ {}
   drawn = repair_of(job, made)
@@ -128,12 +131,12 @@ fn expect_traced(job: Job, answer: [Bend], i: Int, slip: Slip, stray: Bend, cut:
   // A slip that's slight enough leaves nothing to mend but the length.
   if drawn.bends == made.bends { return }
   expect first_fault(made, drawn) is :wrong(named, blamed, _)
-    and (named, blamed) == (expected, bends[i])
+    and (named, blamed) == (expected, culprit)
   expect drawn.bends.size == bends.size
-  expect bends.filter(other => not drawn.bends.has(other)) == [bends[i]]
+  expect bends.filter(other => not drawn.bends.has(other)) == [culprit]
 }
 
-test "any one mark, lineup or pull that's off a worked answer is named, and mended alone" (
+test "any one mark, lineup, roll or pull that's off a worked answer is named, and mended alone" (
   turn: Roll,
   stray: Bend,
   cut: Sixteenths,
@@ -142,7 +145,7 @@ test "any one mark, lineup or pull that's off a worked answer is named, and mend
     for side in Side.all {
       answer = worked_answer(job, side, turn)
       for i in 0..answer.size {
-        for slip in [Slip.mark, :lineup, :angle] { expect_traced(job, answer, i, slip, stray, cut) }
+        for slip in Slip.all { expect_traced(job, answer, i, slip, stray, cut) }
       }
     }
   }
@@ -159,6 +162,10 @@ test "each near miss of a worked answer, and each other lineup, is named and men
 
     for error in [-11, -3, -1, 1, 3, 7] {
       expect_traced(job, answer, i, :angle, Bend { ..right, pull: right.pull + error }, cut)
+    }
+
+    for error in [5, 10, 90, 180, 270, 355] {
+      expect_traced(job, answer, i, :roll, Bend { ..right, roll: (right.roll + error) % 360 }, cut)
     }
 
     for symbol in Symbol.all {
