@@ -54,9 +54,10 @@ each hook is turned round. Whatever length a failed pipe is cut to, the first of
 - If every angle is within 10° of the worked answer's, and the pipe would pass at some length with
   those angles and its own marks, lineups and rolls, the drawn pipe has those angles and no other
   change to its bends. The first angle that's changed is named.
-- If its bends are the worked answer's except for one mark, one lineup or one pull, that's named, and
+- If its bends are the worked answer's except for one mark, lineup, roll or pull, that's named, and
   the drawn pipe leaves the other bends alone. That holds for a mark that has slipped past another. A
-  stub whose slip could be either its mark or its lineup is told of the lineup.
+  stub whose slip could be either its mark or its lineup is told of the lineup. If a pipe has just two
+  bends, a wrong roll is put down to the second.
 - If its bends are some of the worked answer's, or half of an offset at any angle, and the rest would
   make it pass, it's told that a bend is missing. The drawn pipe keeps all that are made.
 - **Any other pipe is offered a mend, which may not be at the slip.** Small changes are tried first,

@@ -269,9 +269,10 @@ fn angles_put_back(bends: List<Bend>, example: Pipe) -> Pipe? {
 fn one_slip_undone(bends: List<Bend>, example: Pipe) -> List<List<Bend>> {
   var proposals = List<List<Bend>>()
   for plan in both_ways(example) {
-    // A mark can slip past its neighbors, so any of the bends may be the plan's first.
-    for first in bends {
-      turned = rolled(plan, first.roll - plan[0].roll)
+    // Any one roll may be the slip, and a mark can slip past its neighbors.
+    turns = bends.flat_map(bend => plan.map(planned => (bend.roll - planned.roll).floor_mod(360)))
+    for turn in Set.of(turns) {
+      turned = rolled(plan, turn)
       (made, planned) = lone_swap(bends, turned) else continue
       if is_one_slip(made, planned) { proposals.push(turned) }
     }
@@ -288,6 +289,7 @@ fn one_slip_undone(bends: List<Bend>, example: Pipe) -> List<List<Bend>> {
 fn is_one_slip(made: Bend, planned: Bend) -> Bool {
   planned == Bend { ..made, mark: planned.mark }
     or planned == Bend { ..made, lineup: planned.lineup }
+    or planned == Bend { ..made, roll: planned.roll }
     or planned == Bend { ..made, pull: planned.pull }
 }
 
