@@ -108,6 +108,17 @@ test "a stray bend isn't told to move onto a good one" {
   expect told(:stub, made) == ("Bend 1 shouldn't be there.", answer(:stub))
 }
 
+test "a bend that's left out is still missing when the one after it is wrong" {
+  (mark, pull) = each(("36", 20), ("39", 31))
+  made = piece([bend("14", 31), bend(mark, pull, roll: 180), bend("44", 31)], cut: "62")
+  expect told(:wide_saddle, made).0 == "A bend is missing."
+}
+
+test "a stray bend isn't told to move onto one that's only pulled short" {
+  made = piece([bend("2", 20, roll: 90), bend("7 3/8", 85)], cut: "46")
+  expect told(:stub, made).0 == "Bend 1 shouldn't be there."
+}
+
 // Aiming only tries a saddle at quarter turns, and the panel makes this one lean between them.
 test "a pipe gets a debrief even if aiming can't seat the worked answer" {
   var sheet = Job.saddle.sheet()
