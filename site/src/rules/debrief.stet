@@ -59,6 +59,16 @@ pub fn first_fault(made: Pipe, repaired: Pipe) -> Fault {
     every bend in made.bends { repaired.bends.has(bend) or wanted.end() <= bend.start() }
   }
 
+  // A pipe that's short of bends isn't told to move one back to fill the gap, if the repair has a
+  // nearer place for it. Nor is one with too many told to move a stray, if another bend is nearer.
+  claim if result is :wrong(_, bend, wanted) and not is_one_swap {
+    (made.bends.size >= repaired.bends.size
+        or wanted.end() > bend.start()
+        or every other in added { apart(bend, wanted) <= apart(bend, other) })
+      and (made.bends.size <= repaired.bends.size
+        or every other in dropped { apart(bend, wanted) <= apart(other, wanted) })
+  }
+
   // A bend is wrong if the repair has a new one in its place, and otherwise it's extra.
   claim every i, bend in made.bends {
     if not is_one_swap and result.blamed() == bend {
@@ -91,6 +101,8 @@ fn first_slip(made: Bend, wanted: Bend) -> Slip {
   if made.lineup != wanted.lineup { return :lineup }
   if made.roll != wanted.roll { :roll } else { :angle }
 }
+
+spec fn apart(one: Bend, other: Bend) -> Int { max(one.mark - other.mark, other.mark - one.mark) }
 
 spec fn differs_in(slip: Slip, made: Bend, wanted: Bend) -> Bool {
   match slip {
