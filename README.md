@@ -41,7 +41,8 @@ Where the brief is silent, the page does this:
 ### What the debrief names
 
 The debrief draws a passing pipe, and names the first of your bends, from the red end, that it
-changes. If it adds a bend before that one, you're told that a bend is missing.
+changes. If it adds a bend before that one, you're told that a bend is missing. Where the two pipes
+have different numbers of bends, the nearest marks show which was left out or shouldn't be there.
 
 Putting a slip back to the job's worked answer comes before making up for it somewhere else.
 The worked answer counts with all of its rolls turned by the same amount, and as bent from either box.
@@ -102,6 +103,9 @@ search that never ends.
 - If the recommended pipe changes just one bend, that's the one blamed. Otherwise, a bend that's
   blamed is the first that differs from it, and one that's called missing comes before any that has to
   change. The length is blamed just when the bends are the same, and the recommended pipe's is asked for.
+- If your pipe has fewer bends than the recommended one, a bend isn't told to move back past its own
+  curve when a new bend is nearer to it. If yours has more, it isn't told to move when another bend
+  that has to change is nearer to that place.
 - The slip that's named is the first of mark, lineup, roll and pull that really differs.
 
 ## What's checked as the page runs

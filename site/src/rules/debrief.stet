@@ -69,10 +69,14 @@ pub fn first_fault(made: Pipe, repaired: Pipe) -> Fault {
         or every other in dropped { apart(bend, wanted) <= apart(other, wanted) })
   }
 
-  // A bend is wrong if the repair has a new one in its place, and otherwise it's extra.
+  // A bend is wrong if the repair has a new one in its place, unless there are bends to spare and
+  // another is nearer to that. Otherwise it's extra.
   claim every i, bend in made.bends {
     if not is_one_swap and result.blamed() == bend {
-      if repaired.bends.get(i) is some(new) and not made.bends.has(new) {
+      if repaired.bends.get(i) is some(new)
+          and not made.bends.has(new)
+          and (made.bends.size <= repaired.bends.size
+            or every other in dropped { apart(bend, new) <= apart(other, new) }) {
         result is :wrong(_, _, wanted) and wanted == new
       } else {
         result is :extra(_)
@@ -88,11 +92,29 @@ pub fn first_fault(made: Pipe, repaired: Pipe) -> Fault {
   match (made.bends.get(shared), repaired.bends.get(shared)) {
     (none, none) => :cut(repaired.length)
     (none, some(wanted)) => :missing(wanted)
-    (some(bend), some(wanted)) if repaired.bends.has(bend) => :missing(wanted)
-    (some(bend), some(wanted)) if not made.bends.has(wanted) =>
+    (some(bend), some(wanted)) if was_skipped(made, repaired, bend, wanted) => :missing(wanted)
+    (some(bend), some(wanted)) if not is_stray(made, repaired, bend, wanted) =>
       :wrong(first_slip(bend, wanted), bend, wanted)
     (some(bend), _) => :extra(bend)
   }
+}
+
+// Whether `bend` was meant as a later bend of the repair than `wanted`.
+fn was_skipped(made: Pipe, repaired: Pipe, bend: Bend, wanted: Bend) -> Bool {
+  if repaired.bends.has(bend) { return true }
+  if made.bends.size >= repaired.bends.size or wanted.end() > bend.start() { return false }
+  repaired.bends.any(other => not made.bends.has(other) and is_nearer(bend, other, wanted))
+}
+
+// Whether it's a later bend than `bend` that was meant as `wanted`.
+fn is_stray(made: Pipe, repaired: Pipe, bend: Bend, wanted: Bend) -> Bool {
+  if made.bends.has(wanted) { return true }
+  if made.bends.size <= repaired.bends.size { return false }
+  made.bends.any(other => not repaired.bends.has(other) and is_nearer(wanted, other, bend))
+}
+
+fn is_nearer(target: Bend, this: Bend, that: Bend) -> Bool {
+  (this.mark - target.mark).abs() < (that.mark - target.mark).abs()
 }
 
 // These are in the order that they're done at the bench.
