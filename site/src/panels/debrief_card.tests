@@ -102,3 +102,16 @@ test "a bend that was skipped can still be made, and the pipe then passes" {
   bend(tab, "22", 31, roll: 180)
   expect read_debrief(tab).is_empty() and tab.is_visible("It passes.")
 }
+
+test "a bend that's pulled short isn't scrap, and pulling it further passes" {
+  set_time_limit(120s)
+  tab = open_bench()
+  bend(tab, "7 3/8", 90)
+  cut(tab, "46")
+  expect read_debrief(tab)[0] == "Bend 1 is 3° under."
+  expect tab.texts(css(".debrief button")) == []
+  tab.click("Back to the bench")
+  tab.click(`Mark 1 at 7 3/8"`)
+  steps.pull(tab, 93)
+  expect read_debrief(tab).is_empty() and tab.is_visible("It passes.")
+}
