@@ -150,18 +150,30 @@ fn botched(edit rng: Rng, job: Job) -> Pipe {
   pipe
 }
 
-// Makes the drawn pipe at the bench as the debrief's card says to, on a new stick only if need be.
-fn follow_debrief(made: Pipe, drawn: Pipe) -> Pipe {
-  good_bends = made.bends[..repair.shared_count(made.bends, drawn.bends)]
-  var pipe = if debrief.is_spoiled(made, drawn) { piece(good_bends) } else { made }
+// Works on a pipe at the bench until it's the drawn one, if the bench allows that.
+fn reworked(take pipe: Pipe, drawn: Pipe) -> Pipe? {
   for wanted in drawn.bends {
     if pipe.bends.has(wanted) { continue }
-    pipe.add_mark(wanted.mark)
-    pipe.bend(wanted)
+    if not pipe.marks.has(wanted.mark) {
+      pipe.add_mark(wanted.mark) catch _ { return none }
+    }
+
+    pipe.bend(wanted) catch _ { return none }
   }
 
-  if pipe.length != drawn.length { pipe.cut(drawn.length) }
-  pipe
+  if pipe.length != drawn.length {
+    pipe.cut(drawn.length) catch _ { return none }
+  }
+
+  if pipe.bends == drawn.bends { pipe } else { none }
+}
+
+// Makes the drawn pipe as the debrief's card says to, which is on a new stick only if need be.
+fn follow_debrief(made: Pipe, drawn: Pipe) -> Pipe {
+  saved = reworked(made, drawn)
+  expect debrief.is_spoiled(made, drawn) == (saved is none)
+  good_bends = made.bends[..repair.shared_count(made.bends, drawn.bends)]
+  saved else reworked(piece(good_bends), drawn) else panic("the drawn pipe can't be made")
 }
 
 fn expect_sound_debrief(job: Job, made: Pipe) {
