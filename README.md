@@ -65,6 +65,8 @@ each hook is turned round. Whatever length a failed pipe is cut to, the first of
   so you aren't blamed for finding your own route. If either of two bends could be changed to the same
   effect, the later is named, since the pipe could still have been saved until then.
 
+The debrief offers a new stick only if more bends, further pulls and a cut can't make the drawn pipe.
+
 ## What's proved
 
 These are claims in site/src/rules. They're about calls that return, and don't rule out a panic or a
@@ -80,9 +82,10 @@ search that never ends.
   curve is only tested.
 - Springback is as it's given above. Roll and lineup never change a bend's degrees, and every pull
   that's accepted adds to the total.
-- A first bend at a mark is accepted whenever it's pulled past 1° and there's straight pipe for it. A
-  mark is accepted just when it's new and on the pipe, and a cut just when it shortens the pipe, leaves
-  some, and spares each bend and its mark. A mark, bend or cut that's refused changes nothing.
+- A first bend at a mark is accepted whenever it's pulled past 1° and there's straight pipe for it. So
+  is a further pull that's set the same way and keeps more. A mark is accepted just when it's new and
+  on the pipe, and a cut just when it shortens the pipe, leaves some, and spares each bend and its mark.
+  A mark, bend or cut that's refused changes nothing.
 
 **The trial fitting**
 
@@ -119,8 +122,8 @@ search that never ends.
   clearing and passing unless a pipe is within 0.003" or 0.003° of a limit. The fitting can miss a graze
   that's under 1/128" deep.
 - That the recommended pipe follows the rule above.
-- That it can be made at the bench, with rolls in steps of 5°. That's tried on pipes near to and far
-  from a worked answer, cut to any length.
+- That it can be made at the bench, with rolls in steps of 5°, and that a new stick is offered just when
+  it takes one. That's tried on pipes near to and far from a worked answer, cut to any length.
 - That a pull that's blamed kept another angle than the one asked for (35° and 36° keep the same), and
   that a length that's blamed isn't the one asked for.
 - The words of the checks and the debrief, and the lengths and mark numbers in them.

@@ -109,10 +109,14 @@ pub fn Pipe.bend(edit self, bend: Bend) {
   // Steel can't be pulled back, so no pull wins back any of the allowance.
   claim if succeeds { @total_degrees() > old @total_degrees() }
 
-  // A first bend at a mark is never refused if there's straight pipe for it.
+  // Neither a first bend at a mark nor a further pull is refused if there's straight pipe for it.
   spec is_on_pipe = 0 <= bend.start() and bend.end() <= to_ticks(old @length)
   spec has_room = every other in old @bends {
-    other.mark != bend.mark and (other.end() <= bend.start() or bend.end() <= other.start())
+    if other.mark == bend.mark {
+      other.lineup == bend.lineup and other.roll == bend.roll and other.degrees() < bend.degrees()
+    } else {
+      other.end() <= bend.start() or bend.end() <= other.start()
+    }
   }
 
   claim if (old @marks).has(bend.mark) and bend.pull > 1 and is_on_pipe and has_room { succeeds }
