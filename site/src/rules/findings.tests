@@ -1,5 +1,6 @@
 import vectors { vec3 }
 import ./fitting { Arrival, Seating }
+import ./helpers { bend, piece }
 import ./jobs { Job }
 import ./trial { Collision }
 import ./wall { Side }
@@ -26,6 +27,12 @@ test "a miss names the box that the pipe isn't seated in, and each way that it's
 
 test "a skew that's just too much isn't shown as one that's allowed" {
   expect said(:left, Point.zero(), skew: 5.001)[0] == "Misses the outlet box: 6° out of square."
+}
+
+test "a gap that's just too much isn't shown as one that's allowed" {
+  (sheet, made) = (Job.stub.sheet(), piece([bend("7 3/8", 93)], cut: "45 1/2"))
+  expect of(trial.run(sheet, made), sheet.wall, made)[0].text
+    == `Misses the outlet box by just over 1/2": 1/2" short.`
 }
 
 test "a pipe that reaches is told how near it came" {
