@@ -1,3 +1,4 @@
+import random
 import vectors { vec3 }
 import ./fitting { Arrival, Seating }
 import ./helpers { bend, piece }
@@ -33,6 +34,19 @@ test "a gap that's just too much isn't shown as one that's allowed" {
   (sheet, made) = (Job.stub.sheet(), piece([bend("7 3/8", 93)], cut: "45 1/2"))
   expect of(trial.run(sheet, made), sheet.wall, made)[0].text
     == `Misses the outlet box by just over 1/2": 1/2" short.`
+}
+
+test "the words for a narrow miss in any direction come to over half an inch" (
+  side: Side,
+  seed: u64,
+) {
+  var rng = random.new(seed)
+  way = vec3(rng.float() - 0.5, rng.float() - 0.5, rng.float() - 0.5).normalize_or_zero()
+  gap = 0.501 + rng.float() / 8.0
+  (verdict, some(figures)) = said(side, way * gap)[0].cut(':') else panic("a miss has figures")
+  lengths = figures.split(',').list().map(figure => helpers.length(figure.cut('"').0))
+  is_plainly_over = lengths.sum(sixteenths => Int(sixteenths).pow(2)) > 8 * 8
+  expect verdict.ends_with(`by just over 1/2"`) == not is_plainly_over
 }
 
 test "a pipe that reaches is told how near it came" {
