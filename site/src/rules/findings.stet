@@ -34,19 +34,28 @@ fn reach(trial: Trial, wall: Wall) -> Text {
   }
 
   target = wall.boxes_from(trial.seating.side).1
-  var faults = List<Text>()
+  var faults = List<Text>(), margin = ""
   if arrival.gap.length() > fitting.max_gap {
-    faults.extend(offsets(arrival.gap, shape.heading(target.exit())))
+    parts = offsets(arrival.gap, shape.heading(target.exit()))
+    faults = parts.map(part => "{show(part.sixteenths)} {part.way}")
+
+    // Rounding can bring the figures back within the limit.
+    limit = to_sixteenths(fitting.max_gap)
+    if parts.sum(part => part.sixteenths.pow(2)) <= limit.pow(2) {
+      margin = " by just over {show(limit)}"
+    }
   }
 
   if arrival.skew > fitting.max_skew {
     faults.push("{arrival.skew.ceil().to_fixed(0)}° out of square")
   }
 
-  "Misses the {target.name}: {faults.join(", ")}."
+  "Misses the {target.name}{margin}: {faults.join(", ")}."
 }
 
-fn offsets(miss: Point, knockout_facing: Point) -> List<Text> {
+data Offset { sixteenths: Int, way: Text }
+
+fn offsets(miss: Point, knockout_facing: Point) -> List<Offset> {
   shortfall = miss.dot(knockout_facing)
   gap = miss - knockout_facing * shortfall
   parts = [
@@ -56,7 +65,7 @@ fn offsets(miss: Point, knockout_facing: Point) -> List<Text> {
     (gap.z, if gap.z > 0.0 { "too far out" } else { "too far in" }),
   ]
   noticeable = parts.filter(part => part.0.abs() >= 0.125)
-  noticeable.map(((distance, words)) => "{show(to_sixteenths(distance))} {words}")
+  noticeable.map(((distance, way)) => Offset { sixteenths: to_sixteenths(distance), way })
 }
 
 fn clearance(trial: Trial) -> Text {
