@@ -1,4 +1,4 @@
-import test_tabs { css }
+import test_tabs { becomes_true, css }
 import ./steps { bend, cut, mark, open_bench, pull, sum }
 
 with test_tabs
@@ -62,4 +62,11 @@ test "rolling swings the earlier bend round the sight" {
   mark(tab, "30")
   tab.type("Roll", "90")
   expect tab.attribute(css(".sight .earlier"), "transform") == "rotate(90)"
+}
+
+test "the keyboard can find out what the sight shows" {
+  tab = open_bench()
+  mark(tab, "7")
+  tab.press_in("Roll", "tab")
+  expect becomes_true(2s, () => tab.has_text(css("body"), "this bend is yellow"))
 }
