@@ -41,6 +41,15 @@ test "the keys on the help sheet work" {
   expect tab.is_visible("Go to the bench")
 }
 
+test "every tip is on something that the keyboard can reach" {
+  tab = open_bench()
+  bend(tab, "12", 93)
+  for name in ["Measure", "Mark & bend", "Trial fit"] {
+    tab.click(name)
+    expect tab.count(css("[data-tip]")) == tab.count(css(`[data-tip]:is(button, [tabindex="0"])`))
+  }
+}
+
 test "every step fits on a phone" {
   tab = open_bench()
   tab.resize(360, 740)

@@ -1,5 +1,5 @@
 import test_tabs { BrowserTab, css }
-import ./steps { bend, cut, open_bench }
+import ./steps { bend, coordinates, cut, open_bench }
 
 with test_tabs
 
@@ -33,11 +33,6 @@ test "the pipe is drawn from one knockout to the other" {
     expect drawn[axis].is_near(left[axis], 1.5)
     expect drawn[drawn.size - 2 + axis].is_near(right[axis], 1.5)
   }
-}
-
-fn coordinates(tab: BrowserTab, selector: Str) -> List<F64> {
-  points = (tab.attribute(css(selector), "points") else "").replace(",", " ")
-  points.split(' ').list().filter_map(number => number.to_float())
 }
 
 test "a stub with no take-up deducted misses the box" {

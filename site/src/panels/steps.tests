@@ -30,3 +30,9 @@ pub fn bend(tab: BrowserTab, distance: Str, degrees: Int, roll: Int = 0) {
   tab.type("Roll", "{roll}")
   pull(tab, degrees)
 }
+
+// The x and y of each point of a line in the picture.
+pub fn coordinates(tab: BrowserTab, selector: Str) -> List<F64> {
+  points = (tab.attribute(css(selector), "points") else "").replace(",", " ")
+  points.split(' ').list().filter_map(number => number.to_float())
+}
