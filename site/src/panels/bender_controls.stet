@@ -90,6 +90,7 @@ view Sight() {
     class="sight"
     viewBox="-20 -20 40 40"
     role="img"
+    tabindex="0"
     aria-label="The bends, seen from the red end"
     data-tip="Sighting from the red end: this bend is yellow, and the others are blue."
   >

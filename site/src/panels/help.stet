@@ -34,6 +34,9 @@ pub view Help(on.close) {
     <p>
       `Any shape passes if it ends within 1/2" and 5° of the second knockout, touches nothing, and stays within the job's bend allowance. It's tried from both boxes and every way round.`
     </p>
+    <p>
+      "Drag a picture to look round it. Or tab to it, and turn it with the arrow keys, slide it with Shift and an arrow, and zoom with + and -."
+    </p>
     <shortcuts.Sheet commands={commands}/>
     <footer><button class="primary" on.click={on.close()}>"Got it"</button></footer>
   </dialog.Dialog>

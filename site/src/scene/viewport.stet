@@ -14,11 +14,13 @@ pub view Viewport(label: Str, edit orbit: Orbit, home: Orbit, picture: view(), o
     @orbit.follow(gestures.wheel(event), event.width)
   }
 
-  fn turn_by_key(event: KeyEvent) {
+  fn move_by_key(event: KeyEvent) {
     motion = gestures.key(event, picture_width, picture_height) else return
     event.prevent_default()
-    turning = gestures.Motion { ..motion, pointer_count: 1 }
-    @orbit.follow(if motion.scale == 1.0 { turning } else { motion }, picture_width)
+
+    // An arrow turns the scene as one finger does, and with Shift it slides it as two do.
+    pointer_count = if motion.scale == 1.0 and not event.shift { 1 } else { 2 }
+    @orbit.follow(gestures.Motion { ..motion, pointer_count }, picture_width)
   }
 
   <div class="viewport">
@@ -35,7 +37,7 @@ pub view Viewport(label: Str, edit orbit: Orbit, home: Orbit, picture: view(), o
       on.pointerup={@pointers.lift(event)}
       on.pointercancel={@pointers.cancel(event)}
       on.wheel={zoom_by_wheel(event)}
-      on.keydown={turn_by_key(event)}
+      on.keydown={move_by_key(event)}
     >
       picture()
     </svg>
