@@ -60,6 +60,13 @@ test "every step fits on a phone" {
   }
 }
 
+test "the last job's button is on the screen of a small phone" {
+  tab = open_tab("/")
+  tab.resize(320, 568)
+  box = tab.bounding_box("The home run")
+  expect box.x + box.width <= 320.0
+}
+
 test "the last job passes when it's done as its worked answer says" {
   set_time_limit(120s)
   tab = open_bench("The home run")
