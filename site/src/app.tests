@@ -50,13 +50,17 @@ test "every tip is on something that the keyboard can reach" {
   }
 }
 
-test "every step fits on a phone" {
+test "every step fits in a window of any width" {
+  set_time_limit(120s)
   tab = open_bench()
   tab.resize(360, 740)
   bend(tab, "12", 93)
   for name in ["Measure", "Mark & bend", "Trial fit"] {
     tab.click(name)
-    expect not tab.overflows_horizontally(css("html"))
+    for width in [280, 320, 600, 900, 901, 1280, 360] {
+      tab.resize(width, 740)
+      expect (name, width, tab.overflows_horizontally(css("html"))) == (name, width, false)
+    }
   }
 }
 
