@@ -1,9 +1,9 @@
-.heading { display: flex; align-items: center; min-height: 1.9rem; margin-block: -4px }
+.heading { display: flex; flex-wrap: wrap; align-items: center; min-height: 1.9rem; margin-block: -4px }
 .heading h3 { margin-right: auto }
 
 fieldset, form { display: grid; grid-template-columns: minmax(0, 1fr); gap: 6px; min-width: 0; margin: 0; padding: 0; border: 0 }
 
-.setting { display: flex; align-items: center; gap: 6px }
+.setting { display: flex; flex-wrap: wrap; align-items: center; gap: 6px }
 .setting > span { flex: 0 0 3.6rem; color: var(--muted-foreground); font-size: 0.9rem }
 .segmented { display: flex; flex: 1 }
 .segmented button { flex: 1; padding-inline: 4px }

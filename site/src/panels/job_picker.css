@@ -7,6 +7,7 @@ button[aria-current="true"] { background: #39424d; color: var(--tape) }
 .tally { margin: 0 }
 
 @media (max-width: 900px) {
-  nav { order: 1; flex-basis: 100% }
+  nav { order: 1; flex-basis: 100%; min-width: 0 }
+  button { padding-inline: 0 }
   .tally { order: 2 }
 }
