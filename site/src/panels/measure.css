@@ -12,6 +12,7 @@
 .leg.square { translate: calc(50% + 16px) -40% }
 
 .pin {
+  position: relative;
   width: 24px;
   height: 24px;
   min-height: 0;
@@ -26,10 +27,15 @@
 .pin:hover, .pin[aria-pressed="true"] { background: white; scale: 1 }
 
 @media (prefers-reduced-motion: no-preference) {
-  .beckoning[aria-pressed="false"] { animation: beckon 1.6s infinite }
+  .beckoning[aria-pressed="false"]::after {
+    content: "";
+    position: absolute;
+    inset: -3px;
+    border-radius: 50%;
+    box-shadow: 0 0 0 3px var(--tape);
+    pointer-events: none;
+    animation: beckon 1.6s infinite;
+  }
 }
 
-@keyframes beckon {
-  from { box-shadow: 0 0 0 0 #f5c518 }
-  to { box-shadow: 0 0 0 16px #f5c51800 }
-}
+@keyframes beckon { to { transform: scale(2); opacity: 0 } }
