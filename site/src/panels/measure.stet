@@ -95,7 +95,7 @@ pub view Measure(on.done) {
 }
 
 fn suggested_route(sheet: Sheet) -> List<Point> {
-  seating = fitting.find_seating(sheet.wall, Shape(sheet.example)) else return []
+  seating = fitting.find_seating(sheet.wall, Shape(sheet.example)) else panic("an example fits")
   hung.hang(sheet.wall, sheet.example, seating).line
 }
 

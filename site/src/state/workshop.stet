@@ -66,7 +66,7 @@ pub fn step_forward() {
 // Asks whether to swap the pipe for a new stick, with this many of its bends made again.
 pub fn scrap(keeping: Int = 0) -> ignorable Bool {
   doomed = copy @pipe
-  fresh = Pipe.with_bends(doomed.bends[..keeping]) else Pipe()
+  fresh = Pipe.with_bends(doomed.bends[..keeping]) else panic("these bends were made before")
   stick = if keeping == 0 {
     ""
   } else {
