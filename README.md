@@ -8,6 +8,23 @@ work in the browser. It's written in Stet, whose pages are experimental.
     stet prove --thorough
     stet test --thorough --scripts    # some of the page tests need Chromium
 
+## Open questions
+
+- **Should a pipe that a cut would only just save be told just of its length?** A stub pulled to 90° is
+  told of its pull, though it passes if it's cut to 45 3/8". Of drawn pipes near a worked answer that a
+  cut would save, about one in nine has a bend blamed, and may be offered a new stick. Trying every
+  length first would save them, but would call forgotten springback a good bend.
+- **Should the boxes, and the pipe itself, be obstacles?** An uncut stub runs through its box and "clears
+  every obstacle". This home run loops through itself and passes: marks at 24 3/16", 31 9/16", 38 15/16",
+  74 5/8" and 99 3/16" on the arrow, rolled to 0°, 0°, 0°, 270° and 175°, pulled to 93°, 93°, 87°, 10°
+  and 88°, and cut to 111 1/2".
+- **Is a quarter of a degree a fine enough spin?** About one in a thousand pipes near a worked answer
+  fails, but would pass between two steps. Finer steps would make every trial slower.
+- **Should the debrief look further for someone's own route?** With several slips, or partway through a
+  route that's far from the worked answer, a bend that could have been kept may still be blamed.
+- **Should one damaged pipe cost every job's saved work?** It does now, as is said below. The bench never
+  saves such a pipe, so it takes an edit by hand or a stricter rule in a later version.
+
 ## Using it
 
 1. **Measure.** Pick two yellow points on the wall to run a tape between them. Each job comes with
@@ -60,7 +77,8 @@ each hook is turned round. Whatever length a failed pipe is cut to, the first of
   stub whose slip could be either its mark or its lineup is told of the lineup. If a pipe has just two
   bends, a wrong roll is put down to the second.
 - If its bends are some of the worked answer's, or half of an offset at any angle, and the rest would
-  make it pass, it's told that a bend is missing. The drawn pipe keeps all that are made.
+  make it pass when it's aimed at the other box, it's told that a bend is missing. The drawn pipe keeps
+  all that are made.
 - **Any other pipe is offered a mend, which may not be at the slip.** Small changes are tried first,
   so you aren't blamed for finding your own route. If either of two bends could be changed to the same
   effect, the later is named, since the pipe could still have been saved until then.
@@ -93,7 +111,8 @@ search that never ends.
   that its bends kept add up to no more than the allowance. To reach is to have a gap of at most 1/2"
   and a skew of at most 5°. Working out the shape, the gap, the skew and what's hit is only tested.
 - A trial's three checks are about your pipe, held as the trial holds it. They're all met just when the
-  pipe passes.
+  pipe passes. A pipe that's shown to miss might reach if it were held another way, but would then hit
+  something.
 
 **The debrief**
 
@@ -113,7 +132,8 @@ search that never ends.
 
 ## What's checked as the page runs
 
-- A saved pipe is set aside if a curve is off the pipe, two overlap, or a bend has no mark of its own.
+- A saved pipe can't be read if a curve is off the pipe, two overlap, or a bend has no mark of its own.
+  All the saved work is then set aside, including the other jobs' pipes and passes.
 
 ## What's only tested
 
