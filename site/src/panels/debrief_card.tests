@@ -115,3 +115,104 @@ test "a bend that's pulled short isn't scrap, and pulling it further passes" {
   steps.pull(tab, 93)
   expect read_debrief(tab).is_empty() and tab.is_visible("It passes.")
 }
+
+fn offers_new_stick(tab: BrowserTab) -> Bool { tab.count(css(".debrief button")) > 0 }
+
+// Expects the debrief to name this fault but keep the pipe, and the one cut that it orders to work.
+fn expect_kept(tab: BrowserTab, fault: Str, length: Str) {
+  told = read_debrief(tab)
+  expect not offers_new_stick(tab)
+  expect told[0] == "This pipe can be kept." and told[1].starts_with("Cut to {length}\",")
+  expect tab.texts(css(".headline")) == [fault]
+  expect tab.screen().lower_ascii().split_text("cut to").list().size == 2
+  tab.click("Back to the bench")
+  cut(tab, length)
+  expect read_debrief(tab).is_empty() and tab.is_visible("It passes.")
+}
+
+test "a stub that's 1° over is kept by cutting it to the drawn length" {
+  set_time_limit(120s)
+  tab = open_bench()
+  bend(tab, "7 3/8", 94)
+  if each(false, true) { cut(tab, "47") }
+  expect_kept(tab, "Bend 1 is 1° over.", "46")
+}
+
+test "a stub that's 3° over is kept at a length of its own, and the drawn one is for next time" {
+  set_time_limit(120s)
+  tab = open_bench()
+  bend(tab, "7 3/8", 96)
+  tab.click("Trial fit")
+  expect tab.texts(css(".debrief :is(p, h4)")) == [
+    "This pipe can be kept.",
+    `Cut to 46 11/16", which is 73 5/16" shorter than this piece. It then passes just as it's bent.`,
+    "Next time",
+    "Bend 1 is 3° over.",
+    "You pulled to 96°, and it sprang back to 93°. Pull to 93° to keep 90°.",
+    `The pipe that's drawn is 46" long.`,
+  ]
+  expect tab.is_visible(`A pipe that would pass next time, 46" long`)
+  expect tab.texts(css("tbody tr > :nth-child(4)")) == ["93°"]
+  expect tab.count(css(".repaired")) == 1 and tab.texts(css(".mark-number.blamed")) == ["1"]
+  expect_kept(tab, "Bend 1 is 3° over.", "46 11/16")
+}
+
+test "an offset that's 1° over is kept" {
+  set_time_limit(120s)
+  tab = open_bench("Offset")
+  bend(tab, "9", 32)
+  bend(tab, "21", 31, roll: 180)
+  expect_kept(tab, "Bend 1 is 1° over.", "55 1/2")
+}
+
+test "a saddle that passes at just two lengths is kept" {
+  set_time_limit(120s)
+  tab = open_bench("Three-bend saddle")
+  for (distance, symbol, hook, roll, pull) in [
+    ("24 9/16", "Notch", "Red end", "0", 48),
+    ("17 1/16", "Arrow", "Far end", "180", 26),
+    ("32 1/16", "Arrow", "Red end", "180", 24),
+  ] {
+    mark(tab, distance)
+    tab.click(symbol)
+    tab.click(hook)
+    tab.type("Roll", roll)
+    steps.pull(tab, pull)
+  }
+
+  expect_kept(tab, "Bend 1 is 2° over.", "55 1/8")
+}
+
+test "a stub that only a longer piece would save is offered a new stick" {
+  tab = open_bench()
+  bend(tab, "7 3/8", 94)
+  cut(tab, "45 1/2")
+  expect read_debrief(tab) == [
+    "Bend 1 is 1° over.",
+    "You pulled to 94°, and it sprang back to 91°. Pull to 93° to keep 90°.",
+    `Cut to 46", which is 1/2" longer than this piece.`,
+  ]
+  expect offers_new_stick(tab)
+}
+
+test "a stub that no length would save is offered a new stick" {
+  tab = open_bench()
+  bend(tab, "7 3/8", 100)
+  expect read_debrief(tab) == [
+    "Bend 1 is 7° over.",
+    "You pulled to 100°, and it sprang back to 97°. Pull to 93° to keep 90°.",
+    `Cut to 46", which is 74" shorter than this piece.`,
+  ]
+  expect offers_new_stick(tab)
+}
+
+test "a stub that a further pull would mend isn't told of the cut that would scrape it in" {
+  tab = open_bench()
+  bend(tab, "7 3/8", 90)
+  expect read_debrief(tab) == [
+    "Bend 1 is 3° under.",
+    "You pulled to 90°, and it sprang back to 87°. Pull to 93° to keep 90°.",
+    `Cut to 46", which is 74" shorter than this piece.`,
+  ]
+  expect not offers_new_stick(tab) and tab.is_visible(`A pipe that would pass, cut to 46"`)
+}
