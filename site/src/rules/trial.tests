@@ -229,3 +229,43 @@ test "a trial lists just the obstacles that the model hits" (job: Job, seed: u64
     }
   }
 }
+
+// Every length that the saw accepts and the fitting passes, from the shortest. However a pipe is
+// held, it can't reach if its ends are over an inch too near or too far apart for the knockouts.
+fn saving_cuts(job: Job, made: Pipe) -> List<Int> {
+  job_wall = job.sheet().wall
+  span = (job_wall.left.knockout - job_wall.right.knockout).length()
+  var lengths = List<Int>()
+  for kept, point in model.walk(made, :red).points {
+    if (point.length() - span).abs() > 1.0 { continue }
+    var sawn = copy made
+    sawn.cut(kept) catch _ { continue }
+    if fitting.passes(job_wall, sawn) { lengths.push(kept) }
+  }
+
+  lengths
+}
+
+// A worked answer with slight slips in any of its bends. It's left whole, or cut near its length.
+fn roughly_bent(edit rng: Rng, job: Job) -> Pipe {
+  var bends = worked_answer(job, Side.all[rng.below(2)], rng.below(72) * 5)
+  for edit made in bends {
+    if rng.below(answer(job).bends.size) == 0 { made.pull += rng.between(-2, 4) }
+    if rng.chance(0.3) { made.mark += rng.between(-8, 8) }
+    if rng.chance(0.1) { made.roll = (made.roll + 5) % 360 }
+  }
+
+  var pipe = piece(bends)
+  if rng.chance(0.5) { pipe.cut(answer(job).length + rng.between(-8, 24)) }
+  pipe
+}
+
+test "no pipe that a cut alone would save is offered a new stick" (seed: u64) {
+  set_time_limit(120s)
+  var rng = random.new(seed)
+  for job in Job.all {
+    made = roughly_bent(edit rng, job)
+    found = run(job.sheet(), made).debrief else continue
+    if debrief.is_spoiled(made, found.repair.pipe) { expect saving_cuts(job, made) == [] }
+  }
+}
