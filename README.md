@@ -83,7 +83,16 @@ each hook is turned round. Whatever length a failed pipe is cut to, the first of
   so you aren't blamed for finding your own route. If either of two bends could be changed to the same
   effect, the later is named, since the pipe could still have been saved until then.
 
-The debrief offers a new stick only if more bends, further pulls and a cut can't make the drawn pipe.
+### What becomes of the pipe
+
+- If more bends, further pulls and a cut can make it into the drawn pipe, no new stick is offered. So a
+  stub pulled to 90° is just told to pull further, though a cut would scrape it in.
+- Otherwise, if it passes as it's bent at some shorter length that the saw accepts, held any way that
+  the fitting allows, you're told that it can be kept, and where to cut it. That's the drawn pipe's
+  length if it passes there. If not, it's the middle one of the shorter lengths that pass, or the longer
+  of the two middle ones. The mark or bend that's named and the pipe that's drawn are then a lesson for
+  next time, and the drawn pipe's length isn't given as an order to cut.
+- Only the rest are offered a new stick. The bench can still scrap any pipe.
 
 ## What's proved
 
@@ -129,6 +138,8 @@ search that never ends.
   curve when a new bend is nearer to it. If yours has more, it isn't told to move when another bend
   that has to change is nearer to that place.
 - The slip that's named is the first of mark, lineup, roll and pull that really differs.
+- When a cut is said to save your pipe, the saw accepts that cut, and the pipe then passes. Each length
+  is checked by the fitting before it's offered. Finding the lengths is only tested.
 
 ## What's checked as the page runs
 
@@ -142,8 +153,10 @@ search that never ends.
   clearing and passing unless a pipe is within 0.003" or 0.003° of a limit. The fitting can miss a graze
   that's under 1/128" deep.
 - That the recommended pipe follows the rule above.
-- That it can be made at the bench, with rolls in steps of 5°, and that a new stick is offered just when
-  it takes one. That's tried on pipes near to and far from a worked answer, cut to any length.
+- That it can be made at the bench, with rolls in steps of 5°.
+- That a new stick is offered just when your pipe can't be made into the drawn one and no cut saves it,
+  and that the length that's given is the one that the rule picks. Both that and the line above are tried
+  on pipes near to and far from a worked answer, cut to any length.
 - That a pull that's blamed kept another angle than the one asked for (35° and 36° keep the same), and
   that a length that's blamed isn't the one asked for.
 - The words of the checks and the debrief, and the lengths and mark numbers in them.

@@ -1,7 +1,6 @@
 // The card that names the first mark or bend responsible.
 import icons { Icon }
 import ../rules/advice
-import ../rules/debrief { is_spoiled }
 import ../rules/repair
 import ../rules/trial { Debrief }
 import ../state/workshop
@@ -12,9 +11,14 @@ pub view DebriefCard(debrief: Debrief, on.restart) {
 
   <section class="tool debrief">
     <h3><Icon name={icons.hard_hat}/>"Debrief"</h3>
+    if debrief.remedy is :saw(length) {
+      <p class="kept">"This pipe can be kept."</p>
+      <p>"{advice.order_to_cut(workshop.pipe, length)} It then passes just as it's bent."</p>
+      <h4>"Next time"</h4>
+    }
     <p class="headline">{@told.headline}</p>
     for i, detail in @told.details key i { <p>{detail}</p> }
-    if is_spoiled(workshop.pipe, debrief.repair.pipe) {
+    if debrief.remedy == :new_stick {
       <button on.click={if await workshop.scrap(keeping: @sound_count) { await on.restart() }}>
         <Icon name={icons.trash_2}/>
         if @sound_count == 0 { "Start a new stick" } else { "New stick, with the good bends" }

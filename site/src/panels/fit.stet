@@ -44,7 +44,14 @@ pub view Fit(on.back, on.next: Job) {
   </div>
   <section class="tool laid-flat">
     if @tried.debrief?.repair.pipe is some(repaired) {
-      <h3><span class="key"></span>"A pipe that would pass, cut to {show(repaired.length)}"</h3>
+      <h3>
+        <span class="key"></span>
+        if @tried.debrief?.remedy is some(:saw(_)) {
+          "A pipe that would pass next time, {show(repaired.length)} long"
+        } else {
+          "A pipe that would pass, cut to {show(repaired.length)}"
+        }
+      </h3>
       <BendLog pipe={repaired}/>
     } else {
       <h3>"Your pipe, cut to {show(workshop.pipe.length)}"</h3>

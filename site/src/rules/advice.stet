@@ -1,7 +1,7 @@
 // The debrief, in words.
 import ./bender { Bend, Lineup }
 import ./debrief { Slip }
-import ./inches { show }
+import ./inches { Sixteenths, show }
 import ./pipe { Pipe }
 import ./trial { Debrief }
 
@@ -26,14 +26,21 @@ pub fn of(found: Debrief, made: Pipe) -> Advice {
     advice.details.push("That isn't the only change, so check the table for the rest.")
   }
 
-  if repaired.length != made.length {
-    way = if made.length > repaired.length { "shorter" } else { "longer" }
-    advice.details.push(
-      "Cut to {show(repaired.length)}, which is {show(made.length - repaired.length)} {way} than this piece."
-    )
+  // There's only ever one order to cut, and a pipe that the saw saves has its own.
+  if found.remedy is :saw(length) {
+    if repaired.length != length {
+      advice.details.push("The pipe that's drawn is {show(repaired.length)} long.")
+    }
+  } else if repaired.length != made.length {
+    advice.details.push(order_to_cut(made, repaired.length))
   }
 
   advice
+}
+
+pub fn order_to_cut(made: Pipe, length: Sixteenths) -> Text {
+  way = if made.length > length { "shorter" } else { "longer" }
+  "Cut to {show(length)}, which is {show(made.length - length)} {way} than this piece."
 }
 
 fn say(headline: Str, detail: Str) -> Advice { Advice { headline, details: [detail] } }

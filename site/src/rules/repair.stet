@@ -136,7 +136,7 @@ fn cut_to_suit(wall: Wall, made: Pipe, proposal: Pipe?) -> Repair? {
 }
 
 // The lengths that leave the stick's ends as far apart as the knockouts, give or take the gap.
-fn spanning_lengths(wall: Wall, stick: Pipe) -> List<Int> {
+pub fn spanning_lengths(wall: Wall, stick: Pipe) -> List<Int> {
   span = (wall.right.knockout - wall.left.knockout).length()
   bent = Shape(stick)
   var lengths = List<Int>()

@@ -3,6 +3,7 @@ import ./debrief { Fault }
 import ./fitting { Arrival, Seating }
 import ./jobs { Sheet }
 import ./pipe { Pipe }
+import ./remedy { Remedy }
 import ./repair { Repair }
 import ./shape { Shape }
 import ./wall { Kind, Wall }
@@ -10,7 +11,7 @@ import ./wall { Kind, Wall }
 // `distance` is in inches from the red end.
 pub data Collision { kind: Kind, distance: F64 }
 
-pub data Debrief { fault: Fault, repair: Repair }
+pub data Debrief { fault: Fault, repair: Repair, remedy: Remedy }
 
 pub data Trial {
   seating: Seating,
@@ -41,6 +42,7 @@ pub fn run(sheet: Sheet, pipe: Pipe) -> Trial {
 
   claim if result.debrief is some(found) {
     found.fault == debrief.first_fault(pipe, found.repair.pipe)
+      and found.remedy == remedy.of(sheet.wall, pipe, found.repair.pipe)
   }
 
   // Every failed pipe gets a debrief, on a job whose worked answer passes.
@@ -64,7 +66,11 @@ pub fn run(sheet: Sheet, pipe: Pipe) -> Trial {
     arrival: fitting.arrival(sheet.wall, bent, seating),
     collisions: collisions(sheet.wall, bent, seating),
     is_within_allowance,
-    debrief: repaired.map(it => Debrief { fault: debrief.first_fault(pipe, it.pipe), repair: it }),
+    debrief: repaired.map(it => Debrief {
+      fault: debrief.first_fault(pipe, it.pipe),
+      repair: it,
+      remedy: remedy.of(sheet.wall, pipe, it.pipe),
+    }),
   }
 }
 

@@ -187,6 +187,7 @@ fn expect_sound_debrief(job: Job, made: Pipe) {
   // Pulls of 35° and 36° keep the same angle, and nobody should hear that they're 0° under.
   if found.fault is :wrong(:angle, pulled, wanted) { expect pulled.degrees() != wanted.degrees() }
   expect found.fault != :cut(made.length)
+  expect_right_remedy(job, made, found)
 }
 
 test "any pipe that fails, cut to any length, gets a debrief that can be followed" (
@@ -260,12 +261,37 @@ fn roughly_bent(edit rng: Rng, job: Job) -> Pipe {
   pipe
 }
 
-test "no pipe that a cut alone would save is offered a new stick" (seed: u64) {
+// A pipe that can't be made into the drawn one is told of the drawn length if that saves it, or
+// else of the middle one that does. It's scrap only if there's none.
+fn expect_right_remedy(job: Job, made: Pipe, found: Debrief) {
+  drawn = found.repair.pipe
+  expect (found.remedy == :rework) == (reworked(made, drawn) is not none)
+  if found.remedy == :rework { return }
+  lengths = saving_cuts(job, made)
+  expect (found.remedy == :new_stick) == lengths.is_empty()
+  :saw(told) = found.remedy else return
+  (shorter, longer) = (lengths.count(it => it < told), lengths.count(it => it > told))
+  expect lengths.has(told)
+  expect if lengths.has(drawn.length) { told == drawn.length } else { shorter - longer is 0 | 1 }
+}
+
+test "no pipe that a cut alone would save is offered a new stick" (job: Job, seed: u64) {
   set_time_limit(120s)
   var rng = random.new(seed)
-  for job in Job.all {
+  for _ in 0..2 {
     made = roughly_bent(edit rng, job)
-    found = run(job.sheet(), made).debrief else continue
-    if debrief.is_spoiled(made, found.repair.pipe) { expect saving_cuts(job, made) == [] }
+    expect_right_remedy(job, made, run(job.sheet(), made).debrief else continue)
   }
+}
+
+test "a stub that's cut too short to be pulled further is kept if a cut scrapes it in" {
+  made = piece([bend("7 3/8", 88)], cut: "45 1/2")
+  found = run(Job.stub.sheet(), made).debrief else panic("there's no debrief")
+  expect found.repair.pipe.length > made.length and found.remedy is :saw(_)
+  expect_right_remedy(:stub, made, found)
+}
+
+test "a stub that's 3° over passes at 14 lengths, and not at the drawn one" {
+  expect saving_cuts(:stub, piece([bend("7 3/8", 96)]))
+    == List.filled_by(14, i => length("46 1/4") + i)
 }
