@@ -74,3 +74,13 @@ test "a stub of 82 degrees is 8 out of square" {
   bend(tab, "7 3/8", 85)
   expect findings_on(tab)[0].ends_with("too low, 8° out of square.")
 }
+
+// `texts` gives every kind of space as a plain one, and `screen` doesn't.
+test "no line can end inside the lengths of a miss, and they fit on a small phone" {
+  tab = open_bench()
+  tab.resize(each(1280, 320), 800)
+  bend(tab, "7 3/8", 94)
+  tab.click("Trial fit")
+  expect tab.screen().contains("73\u{a0}15/16\" too long, 1\u{a0}13/16\" too high.")
+  expect not tab.overflows_horizontally(css("html"))
+}
