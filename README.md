@@ -46,6 +46,7 @@ Where the brief is silent, the page does this:
 
 - The pipe is ten feet of half-inch EMT, 0.706" across. The bender takes up 5", and each degree of a
   curve uses 0.0811". Lengths go to a sixteenth of an inch, and rolls to 5°.
+- A length is never split between two lines, and can be copied from the page into a field.
 - A curve starts at the arrow and grows away from the hook. The notch is at the middle of a 45, and the
   star is one take-up short of the end of a 90. A roll is clockwise, as seen from the red end.
 - Springback is 1° on a pull of up to 35°, 2° up to 70°, and 3° past that. That's a teaching model,

@@ -28,7 +28,7 @@ test "a mistake is explained, and what was typed is left to mend" {
   tab = open_bench()
   cut(tab, "40")
   mark(tab, "seven")
-  expect tab.is_visible("Write inches from 0 to 120, such as 7 3/8 or 7.375.")
+  expect tab.is_visible("Write inches from 0 to 120, such as 7\u{a0}3/8 or 7.375.")
   mark(tab, "41")
   expect tab.is_visible("That's past the end of the pipe.")
     and tab.value("Distance to mark") == "41"

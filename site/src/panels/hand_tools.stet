@@ -10,7 +10,10 @@ import ../state/workshop
 fn read_length(text: Str) -> Sixteenths? {
   length = inches.parse(text)
   if length is none {
-    toasts.show("Write inches from 0 to 120, such as 7 3/8 or 7.375.", kind: :error)
+    toasts.show(
+      inches.unbroken("Write inches from 0 to 120, such as 7 3/8 or 7.375."),
+      kind: :error,
+    )
   }
 
   length

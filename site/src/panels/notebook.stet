@@ -1,4 +1,5 @@
 // The apprentice's notebook, which has their measurements and the method for the job.
+import ../rules/inches { unbroken }
 import ../state/workshop
 
 pub view Measurements() {
@@ -14,13 +15,13 @@ pub view Method(is_open: Bool) {
     <details open={is_open}>
       <summary>"How it's done"</summary>
       <ul>
-        for rule in workshop.sheet.method { <li>{rule}</li> }
+        for rule in workshop.sheet.method { <li>{unbroken(rule)}</li> }
       </ul>
     </details>
     <details>
       <summary>"Show me the numbers"</summary>
       <ol>
-        for step in workshop.sheet.working { <li>{step}</li> }
+        for step in workshop.sheet.working { <li>{unbroken(step)}</li> }
       </ol>
     </details>
   </div>

@@ -42,7 +42,7 @@ pub view Strip() {
           class="plain mark-number flag"
           class.chosen={setup.mark == mark}
           style.left="{percent(inches.to_ticks(mark))}%"
-          aria-label="Mark {i + 1} at {show(mark)}"
+          aria-label="Mark {i + 1} at {inches.plain(show(mark))}"
           aria-pressed={setup.mark == mark}
           data-tip={show(mark)}
           on.click={setup.choose(mark)}

@@ -12,7 +12,7 @@ fn said(bends: [Bend], cut: Str = "55 1/2") -> List<Text> {
     Debrief { fault: debrief.first_fault(made, drawn), repair: repaired, remedy: :new_stick },
     made,
   )
-  [advice.headline] + advice.details
+  ([advice.headline] + advice.details).map(inches.plain)
 }
 
 const more = "That isn't the only change, so check the table for the rest."

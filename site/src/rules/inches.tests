@@ -1,8 +1,11 @@
 expect show(0) == `0"`
 expect show(6) == `3/8"`
-expect show(118) == `7 3/8"`
-expect show(-17) == `1 1/16"`
+expect show(118) == "7\u{a0}3/8\""
+expect show(-17) == "1\u{a0}1/16\""
 expect show(stick_length) == `120"`
+
+expect unbroken(`Mark 12 3/8" + 3/8", or 2 1/2 times 5 and/or 6.`)
+  == "Mark 12\u{a0}3/8\" + 3/8\", or 2\u{a0}1/2 times 5 and/or 6."
 
 expect nearest_sixteenth(312) == 0
 expect nearest_sixteenth(313) == 1

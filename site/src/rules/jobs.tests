@@ -13,7 +13,7 @@ test "each job's rules of thumb land within 3/16 of an inch" {
 
 test "each worked answer gives the marks, pulls and cut of its example" {
   sheet = each(Job.all).sheet()
-  words = sheet.working.join(" ")
+  words = inches.unbroken(sheet.working.join(" "))
   for made in sheet.example.bends {
     expect words.contains(" {inches.show(made.mark)}") and words.contains(" {made.pull}°")
   }

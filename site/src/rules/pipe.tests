@@ -8,7 +8,8 @@ test "a stub is a straight, a curve and a straight" {
   var pipe = stub()
   pipe.cut(40 * 16)
   expect pipe.portions().map(portion => portion.ticks) == [70_000, 72_990, 257_010]
-  expect pipe.taped_portions().map(inches.show) == [`7"`, `7 5/16"`, `25 11/16"`]
+  expect pipe.taped_portions().map(it => inches.plain(inches.show(it)))
+    == [`7"`, `7 5/16"`, `25 11/16"`]
 }
 
 test "bends in opposite directions add up, and don't cancel" {

@@ -4,7 +4,7 @@ import ./jobs { Job }
 fn readings(job: Job) -> Text {
   sheet = job.sheet()
   spans = List.filled_by(sheet.landmarks.size + 1, i => Span { from: 0, to: i + 1 })
-  spans.filter_map(span => measure(sheet, span)?.summary()).join("; ")
+  inches.plain(spans.filter_map(span => measure(sheet, span)?.summary()).join("; "))
 }
 
 // The worked answers start from these figures, so a point that moved would make them wrong.
