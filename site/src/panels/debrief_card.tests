@@ -149,7 +149,7 @@ test "a stub that's 3° over is kept at a length of its own, and the drawn one i
     "Next time",
     "Bend 1 is 3° over.",
     "You pulled to 96°, and it sprang back to 93°. Pull to 93° to keep 90°.",
-    `The pipe that's drawn is 46" long.`,
+    `The pipe in the table is 46" long.`,
   ]
   expect tab.is_visible(`A pipe that would pass next time, 46" long`)
   expect tab.texts(css("tbody tr > :nth-child(4)")) == ["93°"]

@@ -29,7 +29,7 @@ pub fn of(found: Debrief, made: Pipe) -> Advice {
   // There's only ever one order to cut, and a pipe that the saw saves has its own.
   if found.remedy is :saw(length) {
     if repaired.length != length {
-      advice.details.push("The pipe that's drawn is {show(repaired.length)} long.")
+      advice.details.push("The pipe in the table is {show(repaired.length)} long.")
     }
   } else if repaired.length != made.length {
     advice.details.push(order_to_cut(made, repaired.length))
