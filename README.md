@@ -8,23 +8,6 @@ work in the browser. It's written in Stet, whose pages are experimental.
     stet prove --thorough
     stet test --thorough --scripts    # some of the page tests need Chromium
 
-## Open questions
-
-- **Should a pipe that a cut would only just save be told just of its length?** A stub pulled to 90° is
-  told of its pull, though it passes if it's cut to 45 3/8". Of drawn pipes near a worked answer that a
-  cut would save, about one in nine has a bend blamed, and may be offered a new stick. Trying every
-  length first would save them, but would call forgotten springback a good bend.
-- **Should the boxes, and the pipe itself, be obstacles?** An uncut stub runs through its box and "clears
-  every obstacle". This home run loops through itself and passes: marks at 24 3/16", 31 9/16", 38 15/16",
-  74 5/8" and 99 3/16" on the arrow, rolled to 0°, 0°, 0°, 270° and 175°, pulled to 93°, 93°, 87°, 10°
-  and 88°, and cut to 111 1/2".
-- **Is a quarter of a degree a fine enough spin?** About one in a thousand pipes near a worked answer
-  fails, but would pass between two steps. Finer steps would make every trial slower.
-- **Should the debrief look further for someone's own route?** With several slips, or partway through a
-  route that's far from the worked answer, a bend that could have been kept may still be blamed.
-- **Should one damaged pipe cost every job's saved work?** It does now, as is said below. The bench never
-  saves such a pipe, so it takes an edit by hand or a stricter rule in a later version.
-
 ## Using it
 
 1. **Measure.** Pick two yellow points on the wall to run a tape between them. Each job comes with
@@ -52,9 +35,11 @@ Where the brief is silent, the page does this:
 - Springback is 1° on a pull of up to 35°, 2° up to 70°, and 3° past that. That's a teaching model,
   and wasn't measured. It's the angle that's kept that counts toward the allowance.
 - A pipe *reaches* if, with one end in a box, the other is within 1/2" and 5° of the second knockout.
-  Each end is tried in each box, spun in steps of a quarter of a degree.
-- The wall and the floor are obstacles. The boxes and the pipe itself aren't. A pipe *clears* an
-  obstacle if the line down its middle stays half the pipe's width away.
+  Each end is tried in each box, spun in steps of a quarter of a degree. About one in a thousand pipes
+  near a worked answer fails, but would pass between two steps.
+- The wall and the floor are obstacles. The boxes and the pipe itself aren't, so an uncut stub can run
+  through its box, and a pipe that loops through itself can pass. A pipe *clears* an obstacle if the line
+  down its middle stays half the pipe's width away.
 
 ### What the debrief names
 
@@ -82,7 +67,9 @@ each hook is turned round. Whatever length a failed pipe is cut to, the first of
   all that are made.
 - **Any other pipe is offered a mend, which may not be at the slip.** Small changes are tried first,
   so you aren't blamed for finding your own route. If either of two bends could be changed to the same
-  effect, the later is named, since the pipe could still have been saved until then.
+  effect, the later is named, since the pipe could still have been saved until then. With several
+  slips, or partway through a route that's far from the worked answer, a bend that could have been kept
+  may still be blamed.
 
 ### What becomes of the pipe
 
@@ -145,7 +132,8 @@ search that never ends.
 ## What's checked as the page runs
 
 - A saved pipe can't be read if a curve is off the pipe, two overlap, or a bend has no mark of its own.
-  All the saved work is then set aside, including the other jobs' pipes and passes.
+  All the saved work is then set aside, including the other jobs' pipes and passes. The bench never saves
+  such a pipe, so it takes an edit by hand or a stricter rule in a later version.
 
 ## What's only tested
 
@@ -161,6 +149,7 @@ search that never ends.
 - That a pull that's blamed kept another angle than the one asked for (35° and 36° keep the same), and
   that a length that's blamed isn't the one asked for.
 - The words of the checks and the debrief, and the lengths and mark numbers in them.
+- That no length has a space where a line could end.
 - Reading and writing lengths, measuring the wall, and all that the page draws and saves.
 
 ## The code
