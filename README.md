@@ -1,8 +1,8 @@
 # Conduit Bending Bench
 
 Mark and bend a straight length of electrical pipe, then try it on a simulated wall. There are eight
-jobs, from a first stub-up to a run of five bends. It's a web page with no server, and it keeps your
-work in the browser. It's written in Stet, whose pages are experimental.
+jobs, from a first stub-up to a run of five bends, and each has a hundred walls. It's a web page with no
+server, and it keeps your work in the browser. It's written in Stet, whose pages are experimental.
 
     stet run --watch                  # serves the page, and prints its address
     stet prove --thorough
@@ -17,6 +17,9 @@ work in the browser. It's written in Stet, whose pages are experimental.
 3. **Trial fit.** See what the pipe hits and misses. The debrief names the first mark or bend
    responsible, and draws a pipe that would have passed.
 
+Then press **Fresh wall** for new measurements, or pick one from the **Chart of walls**, and try to pass
+it unaided.
+
 Drag any picture to look round it. Press `?` for help and the keys.
 
 ## The rules
@@ -24,6 +27,9 @@ Drag any picture to look round it. Press `?` for help and the keys.
 - The straight and curved portions always add up to the cut length.
 - Any shape passes that reaches both boxes, clears the obstacles and stays within the job's allowance.
 - Bends are totaled in whole degrees, whatever their direction.
+- On every wall, a pipe made exactly as its worked answer reads can be bent at the bench, and passes.
+- Nothing that's done on one wall changes the pipe, readings or record of another.
+- A wall never counts as passed unaided if its numbers or a debrief were shown first.
 
 Where the brief is silent, the page does this:
 
@@ -40,6 +46,40 @@ Where the brief is silent, the page does this:
 - The wall and the floor are obstacles. The boxes and the pipe itself aren't, so an uncut stub can run
   through its box, and a pipe that loops through itself can pass. A pipe *clears* an obstacle if the line
   down its middle stays half the pipe's width away.
+
+### The walls
+
+- Each job has walls 1 to 100. A number gives the same wall in every browser, so a class can be set
+  "Offset, wall 37". Wall 1 is on whole inches, and the others are on eighths.
+- A job's walls have the same boxes, kinds of obstacle, allowance and rules of thumb. The distances along
+  the run vary, and so does the stub, rise or kick. A saddle's rise varies with the size of its drain or duct.
+- No two walls of a job have the same worked pipe. Wall 1's passes on no other wall, and no wall's passes
+  on the next.
+- "Show me the numbers" works the rules of thumb through from the open wall's tape readings, with the
+  same angles, lineups, rolls and room to spare on every wall. Each figure is rounded to the nearest
+  sixteenth, halves up, before it's used again.
+
+### Choosing a wall
+
+- The chart opens any of the job's walls, and shows which are untouched, begun, passed or passed unaided.
+  A wall is *untouched* if it has no tape reading, help or pass, and an unmarked, uncut stick. So one
+  whose only mark is undone is untouched again.
+- "Fresh wall" opens the job's next untouched wall, going round from 100 to 1. If there's no other, it
+  says so and changes nothing.
+- A wall opens at Measure, with its numbers hidden. Each tab keeps its own open wall for each job, through
+  a reload, starting from wall 1.
+- Each wall keeps its own pipe, tape readings and record. Changing walls scraps nothing, and leaves
+  nothing to undo.
+
+### Passing unaided
+
+- A wall has had *help* once its numbers or a debrief have been shown. Every trial that fails has a
+  debrief, even that of a straight stick. The tape, the rules of thumb, Undo and a new stick aren't help.
+  Nothing takes help back.
+- A wall is *passed unaided* if it had no help before its first pass. Later help doesn't take that away.
+- A job gets its tick when any of its walls passes. The tally also counts the walls passed unaided.
+- Work that was saved when each job had one wall is kept as wall 1's, and counts as having had help. That
+  includes a job whose pipe was then scrapped or undone, since its debrief may have been seen.
 
 ### What the debrief names
 
