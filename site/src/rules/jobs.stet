@@ -1,12 +1,11 @@
 // The eight jobs, from a first stub to a whole run.
 import json { Json }
 import vectors { vec3 }
-import ./bender { Bend, Lineup, Roll }
-import ./inches { Sixteenths }
 import ./pipe { Pipe }
 import ./shape { Point, Shape }
 import ./spinning
 import ./wall { Facing, Wall, WallBox, block, drain, endless }
+import ./worked { Answer }
 
 pub table Job    | title: Str {
   stub           | "Stub-up"
@@ -62,6 +61,7 @@ const jobs_whose_answer_passes = Job.all.filter(job => {
 pub proof fn every_worked_answer_passes(job: Job) { claim jobs_whose_answer_passes.has(job) }
 
 fn stub() -> Sheet {
+  Answer { working, example } = worked.stub(12.0, 36.0)
   Sheet {
     brief: "Drop out of the switch box and run under the panel to the outlet.",
     wall: Wall {
@@ -75,16 +75,13 @@ fn stub() -> Sheet {
       `This bender takes up 5". Mark 5" short of the stub, and use the arrow with the hook toward the end that you measured from.`,
       `A 90 cuts the corner, so the pipe needs to be 2" shorter than its two legs.`,
     ],
-    working: [
-      `The stub is 12" + 3/8". Take off 5", and mark 7 3/8".`,
-      "Arrow on the mark, hook toward the red end. Pull to 93° to keep 90°.",
-      `Cut to 12" + 36" - 2" = 46".`,
-    ],
-    example: example([bend("7 3/8", 90)], "46"),
+    working,
+    example,
   }
 }
 
 fn offset() -> Sheet {
+  Answer { working, example } = worked.offset(6.0, 54.0, 24.0)
   Sheet {
     brief: "Step the run up to the thermostat box before it meets the heater.",
     wall: Wall {
@@ -99,16 +96,13 @@ fn offset() -> Sheet {
       "At 30°, the marks go twice the rise apart. At 45°, they go 1.4 times the rise apart.",
       `The run shrinks, so add 1/4" of pipe for each inch of rise at 30°, or 3/8" at 45°.`,
     ],
-    working: [
-      `The heater is 24" away, so finish the rise at 21". The first mark is 2 × 6" before that, at 9".`,
-      "Arrow on each mark, and pull to 31°. Roll to 180° for the second.",
-      `Cut to 54" + 6 × 1/4" = 55 1/2".`,
-    ],
-    example: example([bend("9", 30), bend("21", 30, roll: 180)], "55 1/2"),
+    working,
+    example,
   }
 }
 
 fn back_to_back() -> Sheet {
+  Answer { working, example } = worked.back_to_back(4.0, 40.0, 13.0)
   Sheet {
     brief: "Go up, over the window and back down, in one piece.",
     wall: Wall {
@@ -123,16 +117,13 @@ fn back_to_back() -> Sheet {
       `From the back of that 90, mark the outside width, which is 3/4" more than center to center.`,
       "Put the star on that mark, with the hook toward the far end. There's nothing to deduct.",
     ],
-    working: [
-      `The window is 13" up, so cross at 16". Mark 16" + 3/8" - 5" = 11 3/8", and pull to 93° on the arrow.`,
-      `Mark 40 3/4" from the back of the 90, which is 54 7/16" from the red end. Star, hook toward the far end, 93°.`,
-      `Cut to 16" + 40" + 12" - 2 × 2" = 64".`,
-    ],
-    example: example([bend("11 3/8", 90), bend("54 7/16", 90, lineup: on_star)], "64"),
+    working,
+    example,
   }
 }
 
 fn saddle() -> Sheet {
+  Answer { working, example } = worked.saddle(54.0, 24.0, 2.25)
   Sheet {
     brief: "Hop over the drain, and come back to the wall in line.",
     wall: Wall {
@@ -147,23 +138,13 @@ fn saddle() -> Sheet {
       "The outer marks go 2 1/2 times the rise to each side. Roll 180°, and bend half as much at each, on the arrow, with the hook toward the center.",
       `Add 3/8" of pipe for each inch of rise.`,
     ],
-    working: [
-      `Rise 2 1/4" + 3/4" = 3". The center is 24" + 3 × 3/16" = 24 9/16". Pull to 48° on the notch.`,
-      `Mark 7 1/2" to each side. Roll to 180° and pull to 24° on the arrow: at 17 1/16" with the hook toward the far end, and at 32 1/16" toward the red end.`,
-      `Cut to 54" + 3 × 3/8" = 55 1/8".`,
-    ],
-    example: example(
-      [
-        bend("17 1/16", 23, roll: 180, lineup: turned_round),
-        bend("24 9/16", 46, lineup: on_notch),
-        bend("32 1/16", 23, roll: 180),
-      ],
-      "55 1/8",
-    ),
+    working,
+    example,
   }
 }
 
 fn wide_saddle() -> Sheet {
+  Answer { working, example } = worked.wide_saddle(60.0, 24.0, 10.0, 3.0)
   Sheet {
     brief: "Climb out over the duct, run across its face, and come back in.",
     wall: Wall {
@@ -181,20 +162,13 @@ fn wide_saddle() -> Sheet {
       "The two middle bends share a roll, and the outer two are 180° from it.",
       `Leave about 2" to spare on each side, and allow for the shrink of both offsets.`,
     ],
-    working: [
-      `The duct is 24" away and stands 3" out, so rise 4". Mark 22", and 8" before that, at 14".`,
-      `Cross 10" + 2 × 2" to 36", and go 8" more to 44".`,
-      "Pull each to 31° on the arrow, rolled to 0°, 180°, 180° and 0°.",
-      `Cut to 60" + 2 × 1" = 62".`,
-    ],
-    example: example(
-      [bend("14", 30), bend("22", 30, roll: 180), bend("36", 30, roll: 180), bend("44", 30)],
-      "62",
-    ),
+    working,
+    example,
   }
 }
 
 fn kick() -> Sheet {
+  Answer { working, example } = worked.kick(18.0, 40.0, 5.0)
   Sheet {
     brief: "Drop and turn, and kick out to the box on the face of the column.",
     wall: Wall {
@@ -209,16 +183,13 @@ fn kick() -> Sheet {
       `At 30°, the middle of the kick goes twice its depth from the center of the stub. The arrow goes 1 1/4" before that.`,
       "A quarter roll one way kicks out from the wall, and the other way kicks into it.",
     ],
-    working: [
-      `Mark 18" + 3/8" - 5" = 13 3/8", and pull to 93° on the arrow.`,
-      `From the back of the 90, mark 3/8" + 2 × 5" - 1 1/4" = 9 1/8", which is 24 13/16" from the red end. Roll to 90° and pull to 31°.`,
-      `Cut to 18" + 40" - 2" + 5 × 1/4" = 57 1/4".`,
-    ],
-    example: example([bend("13 3/8", 90), bend("24 13/16", 30, roll: 90)], "57 1/4"),
+    working,
+    example,
   }
 }
 
 fn rolling_offset() -> Sheet {
+  Answer { working, example } = worked.rolling_offset(8.0, 51.0, 6.0, 37.0)
   Sheet {
     brief: "Move up and out at once. There's only allowance for one offset.",
     wall: Wall {
@@ -233,16 +204,13 @@ fn rolling_offset() -> Sheet {
       "Its true rise is the diagonal: the square root of up² + out².",
       `At 45°, the marks go 1.4 times that apart, and each inch of it needs 3/8" more pipe.`,
     ],
-    working: [
-      `8" up and 6" out make a true rise of 10". Mark 16", and 14" later, at 30".`,
-      "Pull each to 47° on the arrow, and roll to 180° for the second.",
-      `Cut to 51" + 10 × 3/8" = 54 3/4".`,
-    ],
-    example: example([bend("16", 45), bend("30", 45, roll: 180)], "54 3/4"),
+    working,
+    example,
   }
 }
 
 fn home_run() -> Sheet {
+  Answer { working, example } = worked.home_run(4.0, 52.0, 12.0, 26.0, 2.25)
   Sheet {
     brief: "Go down, over the drain, under the panel and up again, with no couplings.",
     wall: Wall {
@@ -259,42 +227,11 @@ fn home_run() -> Sheet {
       "This is a back-to-back with a three-bend saddle in it, a quarter roll from the 90s.",
       "Measure from the back of the first 90, and add all of the saddle's shrink before you mark the second.",
     ],
-    working: [
-      `Drop 16": mark 11 3/8", and pull to 93° on the arrow.`,
-      `The saddle's center is 3/8" + 26" + 9/16" from the back of the 90, at 40 5/8". Notch, roll to 90°, 48°.`,
-      `Roll to 270° and pull to 24° on the arrow: at 33 1/8" with the hook toward the far end, and at 48 1/8" toward the red end.`,
-      `Mark 52 3/4" + 1 1/8" from the back of the 90, at 67 9/16". Star, hook toward the far end, roll to 0°, 93°.`,
-      `Cut to 16" + 52" + 12" - 2 × 2" + 1 1/8" = 77 1/8".`,
-    ],
-    example: example(
-      [
-        bend("11 3/8", 90),
-        bend("33 1/8", 23, roll: 270, lineup: turned_round),
-        bend("40 5/8", 46, roll: 90, lineup: on_notch),
-        bend("48 1/8", 23, roll: 270),
-        bend("67 9/16", 90, lineup: on_star),
-      ],
-      "77 1/8",
-    ),
+    working,
+    example,
   }
 }
 
-const turned_round = Lineup { hook: :far }
-const on_notch = Lineup { symbol: :notch }
-const on_star = Lineup { symbol: :star, hook: :far }
-
 fn box_at(name: Str, x: F64, y: F64, facing: Facing, out: F64 = 1.0) -> WallBox {
   WallBox { name, knockout: vec3(x, y, out), facing }
-}
-
-fn length(text: Str) -> Sixteenths { inches.parse(text) else panic("a job has a bad length") }
-
-fn bend(mark: Str, degrees: Int, roll: Roll = 0, lineup: Lineup = Lineup {}) -> Bend {
-  Bend { mark: length(mark), lineup, roll, pull: bender.pull_for(degrees) }
-}
-
-fn example(bends: [Bend], cut: Str) -> Pipe {
-  var pipe = Pipe.with_bends(bends) else panic("a job's example can't be bent")
-  pipe.cut(length(cut)) catch _ { panic("a job's example can't be cut") }
-  pipe
 }

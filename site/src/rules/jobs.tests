@@ -1,4 +1,6 @@
 import ./fitting
+import ./helpers { bend, piece }
+import ./inches
 import ./shape { Shape }
 
 // The rules call half a pipe 3/8 of an inch, which is a little over, and a back-to-back uses that
@@ -29,7 +31,7 @@ test "no job can be done with a straight piece" {
 }
 
 test "a kick that's rolled the wrong way can't be turned to fit" {
-  mirrored = example([bend("13 3/8", 90), bend("24 13/16", 30, roll: 270)], "57 1/4")
+  mirrored = piece([bend("13 3/8", 93), bend("24 13/16", 31, roll: 270)], cut: "57 1/4")
   expect not fitting.passes(kick().wall, mirrored)
 }
 
@@ -37,9 +39,9 @@ test "an offset passes at 30 or 45 degrees, but two 60s are over the allowance" 
   offset_wall = offset().wall
   expect fitting.passes(
     offset_wall,
-    example([bend("10", 45), bend("18 1/2", 45, roll: 180)], "56 1/4"),
+    piece([bend("10", 47), bend("18 1/2", 47, roll: 180)], cut: "56 1/4"),
   )
-  steep = example([bend("10", 60), bend("16 7/16", 60, roll: 180)], "56 1/2")
+  steep = piece([bend("10", 62), bend("16 7/16", 62, roll: 180)], cut: "56 1/2")
   expect not fitting.passes(offset_wall, steep)
   expect fitting.passes(Wall { ..offset_wall, allowance: 120 }, steep)
 }
