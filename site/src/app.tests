@@ -136,8 +136,8 @@ test "no length can be split between lines, at any step of any job" {
   tab = open_tab("/")
   job = each(Job.all)
   tab.click(job.title)
-  for landmark in tape.landmarks(job.sheet())[1..] {
-    tab.click("Tape at the {job.sheet().wall.left.name}")
+  for landmark in tape.landmarks(job.sheet(1))[1..] {
+    tab.click("Tape at the {job.sheet(1).wall.left.name}")
     tab.click("Tape at the {landmark.name}")
   }
 

@@ -6,7 +6,7 @@ import ./jobs { Job }
 import ./wall { Side }
 
 fn repair_of(job: Job, pipe: Pipe) -> Pipe {
-  (repair.nearest(job.sheet(), pipe) else panic("there's no repair")).pipe
+  (repair.nearest(job.sheet(1), pipe) else panic("there's no repair")).pipe
 }
 
 fn fault_in(job: Job, pipe: Pipe) -> Fault { first_fault(pipe, repair_of(job, pipe)) }
@@ -29,7 +29,7 @@ test "any worked answer that's cut wrong is told just that" (
 ) {
   var made = piece(worked_answer(job, side, turn))
   made.cut(cut) catch _ {}
-  expect fitting.passes(job.sheet().wall, made) or fault_in(job, made) is :cut(_)
+  expect fitting.passes(job.sheet(1).wall, made) or fault_in(job, made) is :cut(_)
 }
 
 test "forgetting the take-up blames the mark, from whichever box it was measured" {
@@ -73,7 +73,7 @@ test "a bend too many or too few is named" {
 }
 
 test "a missing bend spoils a pipe only if a later bend is wrong too" {
-  repaired = Job.wide_saddle.sheet().example
+  repaired = Job.wide_saddle.sheet(1).example
   (last, spoils) = each(("44", false), ("45", true))
   made = piece([bend("14", 31), bend("36", 31, roll: 180), bend(last, 31)], cut: "62")
   expect first_fault(made, repaired) == :missing(bend("22", 31, roll: 180))
@@ -82,7 +82,7 @@ test "a missing bend spoils a pipe only if a later bend is wrong too" {
 
 test "a bad pull planted in any bend of any job is traced to that bend" {
   job = each(Job.all)
-  var bends = job.sheet().example.bends
+  var bends = job.sheet(1).example.bends
   i = each(0..bends.size)
 
   // A saddle that is pulled too little can bow away from the wall and still pass.
@@ -96,8 +96,8 @@ test "whatever is bent, there's a repair that passes" (job: Job, bends: List<Ben
     pipe = Pipe.with_bends(pipe.bends + [made]) else continue
   }
 
-  found = repair.nearest(job.sheet(), pipe) else panic("there's no repair")
-  expect fitting.passes(job.sheet().wall, found.pipe)
+  found = repair.nearest(job.sheet(1), pipe) else panic("there's no repair")
+  expect fitting.passes(job.sheet(1).wall, found.pipe)
 }
 
 test "the roll that's asked for is one that the bench can be set to" {
@@ -118,7 +118,7 @@ fn expect_traced(job: Job, answer: [Bend], i: Int, slip: Slip, stray: Bend, cut:
 
   // A stub with the other box's mark is also that box's answer with its hook turned round. Only one
   // of the two can be named, and it's the lineup.
-  is_mirrored = job == :stub and bends[0].mark == job.sheet().example.length - answer[0].mark
+  is_mirrored = job == :stub and bends[0].mark == job.sheet(1).example.length - answer[0].mark
   expected = if is_mirrored { Slip.lineup } else { slip }
 
   // If there are only two bends, turning either one gives the same shape, and the later is named.
@@ -154,7 +154,7 @@ test "any one mark, lineup, roll or pull that's off a worked answer is named, an
 test "each near miss of a worked answer, and each other lineup, is named and mended alone" {
   job = each(Job.all)
   answer = worked_answer(job, each(Side.all), 35)
-  cut = job.sheet().example.length
+  cut = job.sheet(1).example.length
   for i, right in answer {
     for error in [-80, -32, -16, 16, 32, 80] {
       expect_traced(job, answer, i, :mark, Bend { ..right, mark: right.mark + error }, cut)
@@ -187,7 +187,7 @@ test "each near miss of a worked answer, and each other lineup, is named and men
 // it for as long as it went on passing. Many end up only just passing.
 fn own_route(job: Job, seed: u64) -> Pipe {
   var rng = random.new(seed)
-  sheet = job.sheet()
+  sheet = job.sheet(1)
   var route = piece(worked_answer(job, Side.all[rng.below(2)], rng.below(360)))
   route.cut(sheet.example.length) catch _ { panic("the worked answer can be cut") }
   for _ in 0..24 {
@@ -258,7 +258,7 @@ fn expect_only_missing(job: Job, route: [Bend], cut: Sixteenths) {
 
     // The home run's 90s, with just one outer bend of its saddle, make a route of their own.
     if drawn.bends == made.bends {
-      expect fitting.passes(job.sheet().wall, drawn)
+      expect fitting.passes(job.sheet(1).wall, drawn)
     } else {
       expect first_fault(made, drawn) is :missing(_)
     }

@@ -16,7 +16,7 @@ fn said(side: Side, gap: Point, skew: F64 = 0.0, collisions: List<Collision> = [
     debrief: none,
   }
 
-  of(tried, Job.stub.sheet().wall, Pipe()).map(finding => finding.text)
+  of(tried, Job.stub.sheet(1).wall, Pipe()).map(finding => finding.text)
 }
 
 test "a miss names the box that the pipe isn't seated in, and each way that it's off" {
@@ -31,7 +31,7 @@ test "a skew that's just too much isn't shown as one that's allowed" {
 }
 
 test "a gap that's just too much isn't shown as one that's allowed" {
-  (sheet, made) = (Job.stub.sheet(), piece([bend("7 3/8", 93)], cut: "45 1/2"))
+  (sheet, made) = (Job.stub.sheet(1), piece([bend("7 3/8", 93)], cut: "45 1/2"))
   expect of(trial.run(sheet, made), sheet.wall, made)[0].text
     == `Misses the outlet box by just over 1/2": 1/2" short.`
 }

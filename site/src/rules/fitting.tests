@@ -96,7 +96,7 @@ fn any_point(edit rng: Rng, size: F64) -> Point {
 
 test "any pipe, however it's held, ends and clears as the model says" (job: Job, seed: u64) {
   var rng = random.new(seed)
-  (job_wall, pipe) = (job.sheet().wall, any_pipe(edit rng))
+  (job_wall, pipe) = (job.sheet(1).wall, any_pipe(edit rng))
   seating = any_seating(edit rng)
   (bent, line) = (Shape(pipe), model.walk(pipe, seating.end))
   (gap, skew) = model.miss(job_wall, line, seating)
@@ -133,7 +133,7 @@ test "a solid that's put beside any pipe is first touched where the model says" 
 
 // Tries a pipe that's near a job's answer, sometimes with a smaller allowance or one more fixture.
 fn expect_judged_alike(job: Job, seed: u64) -> ignorable Outcome {
-  var rng = random.new(seed), changed = job.sheet().wall
+  var rng = random.new(seed), changed = job.sheet(1).wall
   pipe = near_answer(edit rng, job)
   if rng.chance(0.3) { changed.allowance = pipe.total_degrees() - rng.below(2) }
   if rng.chance(0.3) {

@@ -54,7 +54,7 @@ pub fn any_pipe(edit rng: Rng) -> Pipe {
 
 // A job's worked answer as it's bent from the box on this side, with all of its rolls turned.
 pub fn worked_answer(job: Job, side: Side, turn: Roll) -> List<Bend> {
-  example = job.sheet().example
+  example = job.sheet(1).example
   var bends = copy example.bends
   if side == :right {
     bends.reverse()
@@ -80,6 +80,6 @@ pub fn near_answer(edit rng: Rng, job: Job) -> Pipe {
   }
 
   var pipe = piece(bends)
-  pipe.cut(job.sheet().example.length + rng.between(-9, 9)) catch _ { panic("it can be cut") }
+  pipe.cut(job.sheet(1).example.length + rng.between(-9, 9)) catch _ { panic("it can be cut") }
   pipe
 }

@@ -1,6 +1,7 @@
-// The eight jobs, from a first stub to a whole run.
+// The eight jobs, from a first stub to a whole run, and how each one's walls are laid out.
 import json { Json }
 import vectors { vec3 }
+import ./dice { Dice, WallNumber, wall_count }
 import ./pipe { Pipe }
 import ./shape { Point, Shape }
 import ./spinning
@@ -38,36 +39,48 @@ pub data Sheet {
   example: Pipe,
 }
 
-pub fn Job.sheet(self) -> Sheet {
+pub fn Job.sheet(self, number: WallNumber) -> Sheet {
+  var thrown = Dice(Int(self), number)
   match self {
-    :stub => stub()
-    :offset => offset()
-    :back_to_back => back_to_back()
-    :saddle => saddle()
-    :wide_saddle => wide_saddle()
-    :kick => kick()
-    :rolling_offset => rolling_offset()
-    :home_run => home_run()
+    :stub => stub(edit thrown)
+    :offset => offset(edit thrown)
+    :back_to_back => back_to_back(edit thrown)
+    :saddle => saddle(edit thrown)
+    :wide_saddle => wide_saddle(edit thrown)
+    :kick => kick(edit thrown)
+    :rolling_offset => rolling_offset(edit thrown)
+    :home_run => home_run(edit thrown)
   }
 }
 
 // A proof can't follow the floating point, so the compiler fits each worked answer to its wall.
-const jobs_whose_answer_passes = Job.all.filter(job => {
-  sheet = job.sheet()
+const walls_whose_answer_passes = Job.all.map(job => List.filled_by(wall_count, i => {
+  sheet = job.sheet(i + 1)
   sheet.example.total_degrees() <= sheet.wall.allowance
     and spinning.find_seating(sheet.wall, Shape(sheet.example)) is not none
-})
+}))
 
-pub proof fn every_worked_answer_passes(job: Job) { claim jobs_whose_answer_passes.has(job) }
+pub proof fn every_worked_answer_passes(job: Job, number: WallNumber) {
+  claim walls_whose_answer_passes[Int(job)][number - 1]
+}
 
-fn stub() -> Sheet {
-  Answer { working, example } = worked.stub(12.0, 36.0)
+// Each job throws the readings that its worked answer needs, and then where its left knockout is.
+// The ranges keep everything on the wall and apart, and leave room for the bends.
+
+fn stub(edit thrown: Dice) -> Sheet {
+  across = thrown.run(36.0, 28.0, 46.0)
+  down = thrown.throw(12.0, 8.0, 19.0)
+  x = thrown.throw(18.0, 8.0, 62.0 - across)
+  y = thrown.throw(24.0, down + 9.0, down + 13.0)
+  panel_x = x + thrown.throw(13.0, 6.0, across - 19.0)
+  panel_y = y - down + thrown.throw(5.0, 3.0, 6.0)
+  Answer { working, example } = worked.stub(down, across)
   Sheet {
     brief: "Drop out of the switch box and run under the panel to the outlet.",
     wall: Wall {
-      left: box_at("switch box", 18.0, 24.0, :down),
-      right: box_at("outlet box", 54.0, 12.0, :left),
-      fixtures: [block(:panel, (31.0, 45.0), (17.0, 35.0), 4.0)],
+      left: box_at("switch box", x, y, :down),
+      right: box_at("outlet box", x + across, y - down, :left),
+      fixtures: [block(:panel, (panel_x, panel_x + 14.0), (panel_y, panel_y + 18.0), 4.0)],
       allowance: 120,
     },
     method: [
@@ -80,17 +93,23 @@ fn stub() -> Sheet {
   }
 }
 
-fn offset() -> Sheet {
-  Answer { working, example } = worked.offset(6.0, 54.0, 24.0)
+fn offset(edit thrown: Dice) -> Sheet {
+  across = thrown.run(54.0, 42.0, 57.0)
+  rise = thrown.throw(6.0, 4.5, 9.0)
+  to_heater = thrown.throw(24.0, 2.0 * rise + 8.0, across - 14.0)
+  x = thrown.throw(9.0, 7.0, 64.0 - across)
+  y = thrown.throw(14.0, 11.0, 17.0)
+  corner = vec3(x + to_heater, y + rise - 3.0, 1.0)
+  Answer { working, example } = worked.offset(rise, across, to_heater)
   Sheet {
     brief: "Step the run up to the thermostat box before it meets the heater.",
     wall: Wall {
-      left: box_at("outlet box", 9.0, 14.0, :right),
-      right: box_at("thermostat box", 63.0, 20.0, :left),
-      fixtures: [block(:heater, (33.0, 68.0), (2.0, 17.0), 5.0)],
+      left: box_at("outlet box", x, y, :right),
+      right: box_at("thermostat box", x + across, y + rise, :left),
+      fixtures: [block(:heater, (corner.x, x + across + 5.0), (2.0, corner.y), 5.0)],
       allowance: 100,
     },
-    landmarks: [Landmark { name: "corner of the heater", at: vec3(33.0, 17.0, 1.0) }],
+    landmarks: [Landmark { name: "corner of the heater", at: corner }],
     method: [
       "An offset is two equal bends in opposite directions, so roll the pipe 180° between them.",
       "At 30°, the marks go twice the rise apart. At 45°, they go 1.4 times the rise apart.",
@@ -101,17 +120,24 @@ fn offset() -> Sheet {
   }
 }
 
-fn back_to_back() -> Sheet {
-  Answer { working, example } = worked.back_to_back(4.0, 40.0, 13.0)
+fn back_to_back(edit thrown: Dice) -> Sheet {
+  across = thrown.run(40.0, 32.0, 50.0)
+  up_to_window = thrown.throw(13.0, 10.0, 17.0)
+  up = thrown.throw(4.0, 1.0, 6.0)
+  x = thrown.throw(16.0, 8.0, 64.0 - across)
+  y = thrown.throw(16.0, 13.0, 17.0)
+  margin = thrown.throw(6.0, 4.5, 7.0)
+  corner = vec3(x + margin, y + up_to_window, 1.0)
+  Answer { working, example } = worked.back_to_back(up, across, up_to_window)
   Sheet {
     brief: "Go up, over the window and back down, in one piece.",
     wall: Wall {
-      left: box_at("outlet box", 16.0, 16.0, :up),
-      right: box_at("switch box", 56.0, 20.0, :up),
-      fixtures: [block(:window, (22.0, 50.0), (10.0, 29.0), 2.0)],
+      left: box_at("outlet box", x, y, :up),
+      right: box_at("switch box", x + across, y + up, :up),
+      fixtures: [block(:window, (corner.x, x + across - margin), (y - 6.0, corner.y), 2.0)],
       allowance: 200,
     },
-    landmarks: [Landmark { name: "top of the window", at: vec3(22.0, 29.0, 1.0) }],
+    landmarks: [Landmark { name: "top of the window", at: corner }],
     method: [
       "Bend the first 90 as a stub, tall enough to clear what it crosses.",
       `From the back of that 90, mark the outside width, which is 3/4" more than center to center.`,
@@ -122,17 +148,23 @@ fn back_to_back() -> Sheet {
   }
 }
 
-fn saddle() -> Sheet {
-  Answer { working, example } = worked.saddle(54.0, 24.0, 2.25)
+fn saddle(edit thrown: Dice) -> Sheet {
+  across = thrown.run(54.0, 42.0, 58.0)
+  to_drain = thrown.throw(24.0, 16.0, across - 16.0)
+  out = thrown.throw(2.25, 1.5, 3.25)
+  x = thrown.throw(9.0, 6.0, 66.0 - across)
+  y = thrown.throw(20.0, 14.0, 26.0)
+  face = vec3(x + to_drain, y, 1.0 + out)
+  Answer { working, example } = worked.saddle(across, to_drain, out)
   Sheet {
     brief: "Hop over the drain, and come back to the wall in line.",
     wall: Wall {
-      left: box_at("outlet box", 9.0, 20.0, :right),
-      right: box_at("junction box", 63.0, 20.0, :left),
-      fixtures: [drain(33.0)],
+      left: box_at("outlet box", x, y, :right),
+      right: box_at("junction box", x + across, y, :left),
+      fixtures: [drain(face)],
       allowance: 130,
     },
-    landmarks: [Landmark { name: "face of the drain", at: vec3(33.0, 20.0, 3.25) }],
+    landmarks: [Landmark { name: "face of the drain", at: face }],
     method: [
       `Rise 3/4" more than the obstacle. Mark its center, plus 3/16" for each inch of rise, and bend about 45° there on the notch.`,
       "The outer marks go 2 1/2 times the rise to each side. Roll 180°, and bend half as much at each, on the arrow, with the hook toward the center.",
@@ -143,19 +175,26 @@ fn saddle() -> Sheet {
   }
 }
 
-fn wide_saddle() -> Sheet {
-  Answer { working, example } = worked.wide_saddle(60.0, 24.0, 10.0, 3.0)
+fn wide_saddle(edit thrown: Dice) -> Sheet {
+  across = thrown.run(60.0, 46.0, 62.0)
+  width = thrown.throw(10.0, 8.0, 13.0)
+  to_duct = thrown.throw(24.0, 16.0, across - width - 16.0)
+  out = thrown.throw(3.0, 2.0, 4.5)
+  x = thrown.throw(6.0, 5.0, 67.0 - across)
+  y = thrown.throw(20.0, 14.0, 26.0)
+  edge = vec3(x + to_duct, y, 1.0 + out)
+  Answer { working, example } = worked.wide_saddle(across, to_duct, width, out)
   Sheet {
     brief: "Climb out over the duct, run across its face, and come back in.",
     wall: Wall {
-      left: box_at("switch box", 6.0, 20.0, :right),
-      right: box_at("junction box", 66.0, 20.0, :left),
-      fixtures: [block(:duct, (30.0, 40.0), (0.0, endless), 4.0)],
+      left: box_at("switch box", x, y, :right),
+      right: box_at("junction box", x + across, y, :left),
+      fixtures: [block(:duct, (edge.x, edge.x + width), (0.0, endless), edge.z)],
       allowance: 200,
     },
     landmarks: [
-      Landmark { name: "left edge of the duct", at: vec3(30.0, 20.0, 4.0) },
-      Landmark { name: "right edge of the duct", at: vec3(40.0, 20.0, 4.0) },
+      Landmark { name: "left edge of the duct", at: edge },
+      Landmark { name: "right edge of the duct", at: edge + shape.x_axis * width },
     ],
     method: [
       "This is two offsets that face each other: out, level, in, level.",
@@ -167,17 +206,23 @@ fn wide_saddle() -> Sheet {
   }
 }
 
-fn kick() -> Sheet {
-  Answer { working, example } = worked.kick(18.0, 40.0, 5.0)
+fn kick(edit thrown: Dice) -> Sheet {
+  across = thrown.run(40.0, 32.0, 48.0)
+  down = thrown.throw(18.0, 12.0, 20.0)
+  out = thrown.throw(5.0, 3.5, 7.0)
+  x = thrown.throw(16.0, 8.0, 59.0 - across)
+  y = thrown.throw(30.0, down + 11.0, down + 13.0)
+  edge = vec3(x + across - thrown.throw(4.0, 3.0, 6.0), y - down + 10.0, out)
+  Answer { working, example } = worked.kick(down, across, out)
   Sheet {
     brief: "Drop and turn, and kick out to the box on the face of the column.",
     wall: Wall {
-      left: box_at("switch box", 16.0, 30.0, :down),
-      right: box_at("outlet box", 56.0, 12.0, :left, out: 6.0),
-      fixtures: [block(:column, (52.0, 66.0), (0.0, endless), 5.0)],
+      left: box_at("switch box", x, y, :down),
+      right: box_at("outlet box", x + across, y - down, :left, out: 1.0 + out),
+      fixtures: [block(:column, (edge.x, edge.x + 14.0), (0.0, endless), out)],
       allowance: 140,
     },
-    landmarks: [Landmark { name: "edge of the column", at: vec3(52.0, 22.0, 5.0) }],
+    landmarks: [Landmark { name: "edge of the column", at: edge }],
     method: [
       "Bend the stub first. A kick is one small bend after it, a quarter roll away.",
       `At 30°, the middle of the kick goes twice its depth from the center of the stub. The arrow goes 1 1/4" before that.`,
@@ -188,17 +233,24 @@ fn kick() -> Sheet {
   }
 }
 
-fn rolling_offset() -> Sheet {
-  Answer { working, example } = worked.rolling_offset(8.0, 51.0, 6.0, 37.0)
+fn rolling_offset(edit thrown: Dice) -> Sheet {
+  across = thrown.run(51.0, 42.0, 57.0)
+  up = thrown.throw(8.0, 5.0, 9.0)
+  out = thrown.throw(6.0, 3.5, 7.0)
+  to_column = across - thrown.throw(14.0, 8.0, 14.0)
+  x = thrown.throw(9.0, 6.0, 63.0 - across)
+  y = thrown.throw(14.0, 12.0, 20.0)
+  edge = vec3(x + to_column, y, out)
+  Answer { working, example } = worked.rolling_offset(up, across, out, to_column)
   Sheet {
     brief: "Move up and out at once. There's only allowance for one offset.",
     wall: Wall {
-      left: box_at("outlet box", 9.0, 14.0, :right),
-      right: box_at("switch box", 60.0, 22.0, :left, out: 7.0),
-      fixtures: [block(:column, (46.0, 68.0), (0.0, endless), 6.0)],
+      left: box_at("outlet box", x, y, :right),
+      right: box_at("switch box", x + across, y + up, :left, out: 1.0 + out),
+      fixtures: [block(:column, (edge.x, x + across + 8.0), (0.0, endless), out)],
       allowance: 95,
     },
-    landmarks: [Landmark { name: "edge of the column", at: vec3(46.0, 14.0, 6.0) }],
+    landmarks: [Landmark { name: "edge of the column", at: edge }],
     method: [
       "Bend a plain offset, and spin it in the connector until it meets the other box.",
       "Its true rise is the diagonal: the square root of up² + out².",
@@ -209,19 +261,31 @@ fn rolling_offset() -> Sheet {
   }
 }
 
-fn home_run() -> Sheet {
-  Answer { working, example } = worked.home_run(4.0, 52.0, 12.0, 26.0, 2.25)
+fn home_run(edit thrown: Dice) -> Sheet {
+  across = thrown.run(52.0, 46.0, 61.0)
+  down_to_panel = thrown.throw(12.0, 9.0, 15.0)
+  down = thrown.throw(4.0, 1.0, 6.0)
+  to_drain = thrown.throw(26.0, 19.0, across - 25.0)
+  out = thrown.throw(2.25, 1.5, 3.25)
+  x = thrown.throw(10.0, 5.0, 67.0 - across)
+  y = thrown.throw(30.0, down_to_panel + 14.0, down_to_panel + 18.0)
+  corner = vec3(x + thrown.throw(33.0, to_drain + 7.0, across - 17.0), y - down_to_panel, 1.0)
+  face = vec3(x + to_drain, corner.y - 4.0, 1.0 + out)
+  Answer { working, example } = worked.home_run(down, across, down_to_panel, to_drain, out)
   Sheet {
     brief: "Go down, over the drain, under the panel and up again, with no couplings.",
     wall: Wall {
-      left: box_at("junction box", 10.0, 30.0, :down),
-      right: box_at("switch box", 62.0, 26.0, :down),
-      fixtures: [drain(36.0), block(:panel, (43.0, 55.0), (18.0, 36.0), 4.0)],
+      left: box_at("junction box", x, y, :down),
+      right: box_at("switch box", x + across, y - down, :down),
+      fixtures: [
+        drain(face),
+        block(:panel, (corner.x, corner.x + 12.0), (corner.y, corner.y + 18.0), 4.0),
+      ],
       allowance: 360,
     },
     landmarks: [
-      Landmark { name: "face of the drain", at: vec3(36.0, 14.0, 3.25) },
-      Landmark { name: "bottom of the panel", at: vec3(43.0, 18.0, 1.0) },
+      Landmark { name: "face of the drain", at: face },
+      Landmark { name: "bottom of the panel", at: corner },
     ],
     method: [
       "This is a back-to-back with a three-bend saddle in it, a quarter roll from the 90s.",

@@ -7,7 +7,7 @@ import ./jobs { Job }
 // missing.
 test "skipping spins finds a seating just when trying them all does" {
   set_time_limit(120s)
-  sheet = each(Job.all).sheet()
+  sheet = each(Job.all).sheet(1)
   error = each(-7, 0, 7)
   for slide in -48..=48 by 4 {
     var pipe = piece(sheet.example.bends.map(bend => Bend {
@@ -23,6 +23,6 @@ test "skipping spins finds a seating just when trying them all does" {
 
 test "skipping spins loses no drawn pipe that fits" (job: Job, seed: u64) {
   var rng = random.new(seed)
-  (job_wall, bent) = (job.sheet().wall, Shape(near_answer(edit rng, job)))
+  (job_wall, bent) = (job.sheet(1).wall, Shape(near_answer(edit rng, job)))
   expect (find_seating(job_wall, bent) is none) == (fitting.find_seating(job_wall, bent) is none)
 }

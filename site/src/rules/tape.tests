@@ -2,7 +2,7 @@ import ./jobs { Job }
 
 // What the tape reads from the left box to the right one, and then to each other landmark.
 fn readings(job: Job) -> Text {
-  sheet = job.sheet()
+  sheet = job.sheet(1)
   spans = List.filled_by(sheet.landmarks.size + 1, i => Span { from: 0, to: i + 1 })
   inches.plain(spans.filter_map(span => measure(sheet, span)?.summary()).join("; "))
 }

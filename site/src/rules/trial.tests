@@ -11,11 +11,11 @@ const on_star = Lineup { symbol: :star, hook: :far }
 
 // The debrief's headline, and the pipe that it draws.
 fn told(job: Job, pipe: Pipe) -> (Text, Pipe) {
-  found = run(job.sheet(), pipe).debrief else panic("there's no debrief")
+  found = run(job.sheet(1), pipe).debrief else panic("there's no debrief")
   (advice.of(found, pipe).headline, found.repair.pipe)
 }
 
-fn answer(job: Job) -> Pipe { job.sheet().example }
+fn answer(job: Job) -> Pipe { job.sheet(1).example }
 
 test "a back-to-back with its take-up forgotten is blamed on mark 1" {
   made = piece([bend("16 3/8", 93), bend("54 7/16", 93, lineup: on_star)], cut: "64")
@@ -79,7 +79,7 @@ test "a taller back-to-back with one short pull keeps its own marks and length" 
 
 test "a crooked back-to-back that fits still passes, with no debrief" {
   made = piece([bend("11 3/8", 90), bend("54 7/16", 96, lineup: on_star)], cut: "65 5/8")
-  tried = run(Job.back_to_back.sheet(), made)
+  tried = run(Job.back_to_back.sheet(1), made)
   expect tried.passes() and tried.debrief is none
 }
 
@@ -121,7 +121,7 @@ test "a stray bend isn't told to move onto one that's only pulled short" {
 
 // Aiming only tries a saddle at quarter turns, and the panel makes this one lean between them.
 test "a pipe gets a debrief even if aiming can't seat the worked answer" {
-  var sheet = Job.saddle.sheet()
+  var sheet = Job.saddle.sheet(1)
   sheet.wall.fixtures = [
     wall.block(:duct, (32.5, 33.5), (0.0, 40.0), 1.0),
     wall.block(:panel, (32.5, 33.5), (0.0, 20.5), 8.0),
@@ -177,11 +177,11 @@ fn follow_debrief(made: Pipe, drawn: Pipe) -> Pipe {
 }
 
 fn expect_sound_debrief(job: Job, made: Pipe) {
-  tried = run(job.sheet(), made)
+  tried = run(job.sheet(1), made)
   expect tried.passes() == (tried.debrief is none)
   found = tried.debrief else return
   drawn = found.repair.pipe
-  expect model.judge(job.sheet().wall, follow_debrief(made, drawn), lenient) == :passes
+  expect model.judge(job.sheet(1).wall, follow_debrief(made, drawn), lenient) == :passes
   if made.bends.all(it => it.roll % 5 == 0) { expect drawn.bends.all(it => it.roll % 5 == 0) }
 
   // Pulls of 35° and 36° keep the same angle, and nobody should hear that they're 0° under.
@@ -216,7 +216,7 @@ test "the least that the saw can leave gets a debrief that can be followed" {
 test "a trial lists just the obstacles that the model hits" (job: Job, seed: u64) {
   set_time_limit(120s)
   var rng = random.new(seed)
-  (sheet, made) = (job.sheet(), botched(edit rng, job))
+  (sheet, made) = (job.sheet(1), botched(edit rng, job))
   seating = Seating { end: :red, side: Side.all[rng.below(2)], spin: rng.below(1440) }
   hits = collisions(sheet.wall, Shape(made), seating)
   frame = model.seat(sheet.wall, seating)
@@ -234,7 +234,7 @@ test "a trial lists just the obstacles that the model hits" (job: Job, seed: u64
 // Every length that the saw accepts and the fitting passes, from the shortest. However a pipe is
 // held, it can't reach if its ends are over an inch too near or too far apart for the knockouts.
 fn saving_cuts(job: Job, made: Pipe) -> List<Int> {
-  job_wall = job.sheet().wall
+  job_wall = job.sheet(1).wall
   span = (job_wall.left.knockout - job_wall.right.knockout).length()
   var lengths = List<Int>()
   for kept, point in model.walk(made, :red).points {
@@ -280,13 +280,13 @@ test "no pipe that a cut alone would save is offered a new stick" (job: Job, see
   var rng = random.new(seed)
   for _ in 0..2 {
     made = roughly_bent(edit rng, job)
-    expect_right_remedy(job, made, run(job.sheet(), made).debrief else continue)
+    expect_right_remedy(job, made, run(job.sheet(1), made).debrief else continue)
   }
 }
 
 test "a stub that's cut too short to be pulled further is kept if a cut scrapes it in" {
   made = piece([bend("7 3/8", 88)], cut: "45 1/2")
-  found = run(Job.stub.sheet(), made).debrief else panic("there's no debrief")
+  found = run(Job.stub.sheet(1), made).debrief else panic("there's no debrief")
   expect found.repair.pipe.length > made.length and found.remedy is :saw(_)
   expect_right_remedy(:stub, made, found)
 }

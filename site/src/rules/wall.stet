@@ -31,9 +31,12 @@ pub const height = 40.0
 // This is further than any stick can reach.
 pub const endless = 1000.0
 
-// A three-inch drain that runs up through the ceiling.
-pub fn drain(x: F64) -> Obstacle {
-  solid = Solid { low: vec3(x, 0.0, 1.75), high: vec3(x, endless, 1.75), rounding: 1.5 }
+// A drain that runs up through the ceiling. Its back is a quarter inch off the wall, and `face` is
+// on its front.
+pub fn drain(face: Point) -> Obstacle {
+  radius = (face.z - 0.25) / 2.0
+  (x, z) = (face.x, face.z - radius)
+  solid = Solid { low: vec3(x, 0.0, z), high: vec3(x, endless, z), rounding: radius }
   Obstacle { kind: :drain, solid }
 }
 

@@ -7,7 +7,7 @@ fn figures(pipe: Pipe) -> Text {
 
 fn words(answer: Answer) -> Text { inches.plain(answer.working.join(" ")) }
 
-fn first_figures(job: Job) -> Text { figures(job.sheet().example) }
+fn first_figures(job: Job) -> Text { figures(job.sheet(1).example) }
 
 // These were worked by hand, when each job had one wall.
 test first_figures {

@@ -1,7 +1,7 @@
 import vectors { vec3 }
 
 test "a drain hides what's behind it, but not what's beside it or in front" {
-  drain = wall.drain(30.0).solid
+  drain = wall.drain(vec3(30.0, 0.0, 3.25)).solid
   points = [vec3(30.0, 9.0, 0.0), vec3(33.0, 9.0, 0.0), vec3(30.0, 9.0, 4.0)]
   expect points.map(point => is_behind(drain, point, shape.z_axis)) == [true, false, false]
 }

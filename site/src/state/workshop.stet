@@ -18,7 +18,7 @@ live open_job = storage.slot("job", Job.stub, area: :session)
 
 pub live book = @saved.value
 pub live job = @open_job.value
-pub live sheet = @job.sheet()
+pub live sheet = @job.sheet(1)
 pub live pipe = @book.work_on(@job).pipe
 pub live can_undo = @history.can_undo()
 pub live can_redo = @history.can_redo()
