@@ -1,12 +1,13 @@
 import random
 import ./bender { End, Lineup, Roll, Symbol }
+import ./dice { WallNumber }
 import ./fitting
 import ./helpers { bend, length, piece, worked_answer }
 import ./jobs { Job }
 import ./wall { Side }
 
-fn repair_of(job: Job, pipe: Pipe) -> Pipe {
-  (repair.nearest(job.sheet(1), pipe) else panic("there's no repair")).pipe
+fn repair_of(job: Job, pipe: Pipe, number: WallNumber = 1) -> Pipe {
+  (repair.nearest(job.sheet(number), pipe) else panic("there's no repair")).pipe
 }
 
 fn fault_in(job: Job, pipe: Pipe) -> Fault { first_fault(pipe, repair_of(job, pipe)) }
@@ -107,7 +108,15 @@ test "the roll that's asked for is one that the bench can be set to" {
 
 // Plants one slip in a worked answer, by taking that part of bend `i` from `stray`. The pipe is
 // left whole if the saw refuses the cut.
-fn expect_traced(job: Job, answer: [Bend], i: Int, slip: Slip, stray: Bend, cut: Sixteenths) {
+fn expect_traced(
+  job: Job,
+  answer: [Bend],
+  i: Int,
+  slip: Slip,
+  stray: Bend,
+  cut: Sixteenths,
+  number: WallNumber = 1,
+) {
   var bends: List<Bend> = answer
   match slip {
     :mark => bends[i].mark = stray.mark
@@ -118,7 +127,7 @@ fn expect_traced(job: Job, answer: [Bend], i: Int, slip: Slip, stray: Bend, cut:
 
   // A stub with the other box's mark is also that box's answer with its hook turned round. Only one
   // of the two can be named, and it's the lineup.
-  is_mirrored = job == :stub and bends[0].mark == job.sheet(1).example.length - answer[0].mark
+  is_mirrored = job == :stub and bends[0].mark == job.sheet(number).example.length - answer[0].mark
   expected = if is_mirrored { Slip.lineup } else { slip }
 
   // If there are only two bends, turning either one gives the same shape, and the later is named.
@@ -126,7 +135,7 @@ fn expect_traced(job: Job, answer: [Bend], i: Int, slip: Slip, stray: Bend, cut:
 
   var made = Pipe.with_bends(bends) else return
   made.cut(cut) catch _ {}
-  drawn = repair_of(job, made)
+  drawn = repair_of(job, made, number: number)
 
   // A slip that's slight enough leaves nothing to mend but the length.
   if drawn.bends == made.bends { return }
@@ -137,15 +146,18 @@ fn expect_traced(job: Job, answer: [Bend], i: Int, slip: Slip, stray: Bend, cut:
 }
 
 test "any one mark, lineup, roll or pull that's off a worked answer is named, and mended alone" (
+  number: WallNumber,
   turn: Roll,
   stray: Bend,
   cut: Sixteenths,
 ) {
   for job in Job.all {
     for side in Side.all {
-      answer = worked_answer(job, side, turn)
+      answer = worked_answer(job, side, turn, number: number)
       for i in 0..answer.size {
-        for slip in Slip.all { expect_traced(job, answer, i, slip, stray, cut) }
+        for slip in Slip.all {
+          expect_traced(job, answer, i, slip, stray, cut, number: number)
+        }
       }
     }
   }
@@ -185,10 +197,10 @@ test "each near miss of a worked answer, and each other lineup, is named and men
 
 // A pipe with the worked answer's angles, whose marks, lineups, rolls and length have wandered from
 // it for as long as it went on passing. Many end up only just passing.
-fn own_route(job: Job, seed: u64) -> Pipe {
+fn own_route(job: Job, number: WallNumber, seed: u64) -> Pipe {
   var rng = random.new(seed)
-  sheet = job.sheet(1)
-  var route = piece(worked_answer(job, Side.all[rng.below(2)], rng.below(360)))
+  sheet = job.sheet(number)
+  var route = piece(worked_answer(job, Side.all[rng.below(2)], rng.below(360), number: number))
   route.cut(sheet.example.length) catch _ { panic("the worked answer can be cut") }
   for _ in 0..24 {
     var bends = copy route.bends
@@ -213,9 +225,9 @@ fn own_route(job: Job, seed: u64) -> Pipe {
 }
 
 // Misjudges the pulls of such a route by up to 10°, in a few ways.
-fn expect_angles_put_back(job: Job, seed: u64, cut: Sixteenths) {
+fn expect_angles_put_back(job: Job, number: WallNumber, seed: u64, cut: Sixteenths) {
   var rng = random.new(seed)
-  route = own_route(job, seed)
+  route = own_route(job, number, seed)
   for _ in 0..4 {
     var bends = copy route.bends
     for edit pulled in bends {
@@ -226,7 +238,7 @@ fn expect_angles_put_back(job: Job, seed: u64, cut: Sixteenths) {
 
     var made = Pipe.with_bends(bends) else continue
     made.cut(cut) catch _ {}
-    drawn = repair_of(job, made)
+    drawn = repair_of(job, made, number: number)
     if drawn.bends == made.bends { continue }
     expect drawn.bends == route.bends
     first = bends.find_where(pulled => not route.bends.has(pulled)) else panic("one has changed")
@@ -236,29 +248,32 @@ fn expect_angles_put_back(job: Job, seed: u64, cut: Sixteenths) {
 
 test "angles within 10° of the worked answer's are put back to it, if the pipe then passes" (
   job: Job,
+  number: WallNumber,
   seed: u64,
   cut: Sixteenths,
 ) {
   set_time_limit(120s)
-  expect_angles_put_back(job, seed, cut)
+  expect_angles_put_back(job, number, seed, cut)
 }
 
 // This offset passes, but not at the length and spin that aiming it gives.
-test "angles are put back on a route that only just fits" { expect_angles_put_back(:offset, 0, 0) }
+test "angles are put back on a route that only just fits" {
+  expect_angles_put_back(:offset, 1, 0, 0)
+}
 
 // Stops partway through a good route, at each point of each order that it could be bent in.
-fn expect_only_missing(job: Job, route: [Bend], cut: Sixteenths) {
+fn expect_only_missing(job: Job, route: [Bend], cut: Sixteenths, number: WallNumber = 1) {
   var stages: List<List<Bend>> = [[]]
   for next in route { stages += stages.map(done => done + [next]) }
   for done in stages.filter(it => it.size < route.size) {
     var made = piece(done)
     made.cut(cut) catch _ {}
-    drawn = repair_of(job, made)
+    drawn = repair_of(job, made, number: number)
     expect done.filter(good => not drawn.bends.has(good)) == []
 
     // The home run's 90s, with just one outer bend of its saddle, make a route of their own.
     if drawn.bends == made.bends {
-      expect fitting.passes(job.sheet(1).wall, drawn)
+      expect fitting.passes(job.sheet(number).wall, drawn)
     } else {
       expect first_fault(made, drawn) is :missing(_)
     }
@@ -267,12 +282,13 @@ fn expect_only_missing(job: Job, route: [Bend], cut: Sixteenths) {
 
 test "any part of a worked answer only has bends missing" (
   job: Job,
+  number: WallNumber,
   side: Side,
   turn: Roll,
   cut: Sixteenths,
 ) {
   set_time_limit(120s)
-  expect_only_missing(job, worked_answer(job, side, turn), cut)
+  expect_only_missing(job, worked_answer(job, side, turn, number: number), cut, number: number)
 }
 
 test "any part of a route that's slid along the pipe only has bends missing" {

@@ -1,5 +1,6 @@
 import random { Rng }
 import ./bender { Bend, End, Lineup, Pull, Roll, Symbol }
+import ./dice { WallNumber }
 import ./inches { Sixteenths }
 import ./jobs { Job }
 import ./pipe { Pipe }
@@ -53,8 +54,8 @@ pub fn any_pipe(edit rng: Rng) -> Pipe {
 }
 
 // A job's worked answer as it's bent from the box on this side, with all of its rolls turned.
-pub fn worked_answer(job: Job, side: Side, turn: Roll) -> List<Bend> {
-  example = job.sheet(1).example
+pub fn worked_answer(job: Job, side: Side, turn: Roll, number: WallNumber = 1) -> List<Bend> {
+  example = job.sheet(number).example
   var bends = copy example.bends
   if side == :right {
     bends.reverse()
@@ -70,8 +71,8 @@ pub fn worked_answer(job: Job, side: Side, turn: Roll) -> List<Bend> {
 }
 
 // A pipe that's near a job's worked answer, since one that's drawn freely almost never reaches.
-pub fn near_answer(edit rng: Rng, job: Job) -> Pipe {
-  var bends = worked_answer(job, Side.all[rng.below(2)], rng.below(360))
+pub fn near_answer(edit rng: Rng, job: Job, number: WallNumber = 1) -> Pipe {
+  var bends = worked_answer(job, Side.all[rng.below(2)], rng.below(360), number: number)
   slide = if rng.chance(0.3) { rng.between(-64, 64) } else { 0 }
   for edit made in bends {
     made.mark += slide + rng.between(-2, 2)
@@ -80,6 +81,6 @@ pub fn near_answer(edit rng: Rng, job: Job) -> Pipe {
   }
 
   var pipe = piece(bends)
-  pipe.cut(job.sheet(1).example.length + rng.between(-9, 9)) catch _ { panic("it can be cut") }
+  pipe.cut(job.sheet(number).example.length + rng.between(-9, 9)) catch _ { panic("it can be cut") }
   pipe
 }

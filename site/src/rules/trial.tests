@@ -1,6 +1,7 @@
 import random { Rng }
 import ./advice
 import ./bender { Bend, Lineup }
+import ./dice { WallNumber }
 import ./helpers { any_bend, any_pipe, bend, length, near_answer, piece, worked_answer }
 import ./inches
 import ./jobs { Job }
@@ -130,9 +131,9 @@ test "a pipe gets a debrief even if aiming can't seat the worked answer" {
 }
 
 // A worked answer with some bends skipped, some that slipped and some strays, cut to any length.
-fn botched(edit rng: Rng, job: Job) -> Pipe {
+fn botched(edit rng: Rng, job: Job, number: WallNumber) -> Pipe {
   var pipe = Pipe()
-  for planned in worked_answer(job, Side.all[rng.below(2)], rng.below(72) * 5) {
+  for planned in worked_answer(job, Side.all[rng.below(2)], rng.below(72) * 5, number: number) {
     stray = Bend { ..any_bend(edit rng), roll: rng.below(72) * 5 }
     bends: List<Bend> = match rng.below(10) {
       0 | 1 => []
@@ -176,47 +177,56 @@ fn follow_debrief(made: Pipe, drawn: Pipe) -> Pipe {
   saved else reworked(piece(good_bends), drawn) else panic("the drawn pipe can't be made")
 }
 
-fn expect_sound_debrief(job: Job, made: Pipe) {
-  tried = run(job.sheet(1), made)
+fn expect_sound_debrief(sheet: Sheet, made: Pipe) {
+  tried = run(sheet, made)
   expect tried.passes() == (tried.debrief is none)
   found = tried.debrief else return
   drawn = found.repair.pipe
-  expect model.judge(job.sheet(1).wall, follow_debrief(made, drawn), lenient) == :passes
+  expect model.judge(sheet.wall, follow_debrief(made, drawn), lenient) == :passes
   if made.bends.all(it => it.roll % 5 == 0) { expect drawn.bends.all(it => it.roll % 5 == 0) }
 
   // Pulls of 35° and 36° keep the same angle, and nobody should hear that they're 0° under.
   if found.fault is :wrong(:angle, pulled, wanted) { expect pulled.degrees() != wanted.degrees() }
   expect found.fault != :cut(made.length)
-  expect_right_remedy(job, made, found)
+  expect_right_remedy(sheet.wall, made, found)
 }
 
 test "any pipe that fails, cut to any length, gets a debrief that can be followed" (
   job: Job,
+  number: WallNumber,
   seed: u64,
 ) {
   set_time_limit(120s)
   var rng = random.new(seed)
-  expect_sound_debrief(job, any_pipe(edit rng))
+  expect_sound_debrief(job.sheet(number), any_pipe(edit rng))
 }
 
-test "a botched or nearly right answer gets a debrief that can be followed" (job: Job, seed: u64) {
+test "a botched or nearly right answer gets a debrief that can be followed" (
+  job: Job,
+  number: WallNumber,
+  seed: u64,
+) {
   set_time_limit(120s)
   var rng = random.new(seed)
-  expect_sound_debrief(job, botched(edit rng, job))
-  expect_sound_debrief(job, near_answer(edit rng, job))
+  expect_sound_debrief(job.sheet(number), botched(edit rng, job, number))
+  expect_sound_debrief(job.sheet(number), near_answer(edit rng, job, number: number))
 }
 
 test "the least that the saw can leave gets a debrief that can be followed" {
   expect_sound_debrief(
-    each(Job.all),
+    each(Job.all).sheet(1),
     each(piece([], cut: "1/16"), piece([bend("0", 2)], cut: "1/8")),
   )
 }
 
-test "a trial lists just the obstacles that the model hits" (job: Job, seed: u64) {
+test "a trial lists just the obstacles that the model hits" (
+  job: Job,
+  number: WallNumber,
+  seed: u64,
+) {
   set_time_limit(120s)
   var rng = random.new(seed)
-  (sheet, made) = (job.sheet(1), botched(edit rng, job))
+  (sheet, made) = (job.sheet(number), botched(edit rng, job, number))
   seating = Seating { end: :red, side: Side.all[rng.below(2)], spin: rng.below(1440) }
   hits = collisions(sheet.wall, Shape(made), seating)
   frame = model.seat(sheet.wall, seating)
@@ -233,8 +243,7 @@ test "a trial lists just the obstacles that the model hits" (job: Job, seed: u64
 
 // Every length that the saw accepts and the fitting passes, from the shortest. However a pipe is
 // held, it can't reach if its ends are over an inch too near or too far apart for the knockouts.
-fn saving_cuts(job: Job, made: Pipe) -> List<Int> {
-  job_wall = job.sheet(1).wall
+fn saving_cuts(job_wall: Wall, made: Pipe) -> List<Int> {
   span = (job_wall.left.knockout - job_wall.right.knockout).length()
   var lengths = List<Int>()
   for kept, point in model.walk(made, :red).points {
@@ -248,8 +257,8 @@ fn saving_cuts(job: Job, made: Pipe) -> List<Int> {
 }
 
 // A worked answer with slight slips in any of its bends. It's left whole, or cut near its length.
-fn roughly_bent(edit rng: Rng, job: Job) -> Pipe {
-  var bends = worked_answer(job, Side.all[rng.below(2)], rng.below(72) * 5)
+fn roughly_bent(edit rng: Rng, job: Job, number: WallNumber) -> Pipe {
+  var bends = worked_answer(job, Side.all[rng.below(2)], rng.below(72) * 5, number: number)
   for edit made in bends {
     if rng.below(answer(job).bends.size) == 0 { made.pull += rng.between(-2, 4) }
     if rng.chance(0.3) { made.mark += rng.between(-8, 8) }
@@ -257,17 +266,20 @@ fn roughly_bent(edit rng: Rng, job: Job) -> Pipe {
   }
 
   var pipe = piece(bends)
-  if rng.chance(0.5) { pipe.cut(answer(job).length + rng.between(-8, 24)) }
+  if rng.chance(0.5) {
+    pipe.cut(job.sheet(number).example.length + rng.between(-8, 24))
+  }
+
   pipe
 }
 
 // A pipe that can't be made into the drawn one is told of the drawn length if that saves it, or
 // else of the middle one that does. It's scrap only if there's none.
-fn expect_right_remedy(job: Job, made: Pipe, found: Debrief) {
+fn expect_right_remedy(job_wall: Wall, made: Pipe, found: Debrief) {
   drawn = found.repair.pipe
   expect (found.remedy == :rework) == (reworked(made, drawn) is not none)
   if found.remedy == :rework { return }
-  lengths = saving_cuts(job, made)
+  lengths = saving_cuts(job_wall, made)
   expect (found.remedy == :new_stick) == lengths.is_empty()
   :saw(told) = found.remedy else return
   (shorter, longer) = (lengths.count(it => it < told), lengths.count(it => it > told))
@@ -275,12 +287,17 @@ fn expect_right_remedy(job: Job, made: Pipe, found: Debrief) {
   expect if lengths.has(drawn.length) { told == drawn.length } else { shorter - longer is 0 | 1 }
 }
 
-test "no pipe that a cut alone would save is offered a new stick" (job: Job, seed: u64) {
+test "no pipe that a cut alone would save is offered a new stick" (
+  job: Job,
+  number: WallNumber,
+  seed: u64,
+) {
   set_time_limit(120s)
   var rng = random.new(seed)
+  sheet = job.sheet(number)
   for _ in 0..2 {
-    made = roughly_bent(edit rng, job)
-    expect_right_remedy(job, made, run(job.sheet(1), made).debrief else continue)
+    made = roughly_bent(edit rng, job, number)
+    expect_right_remedy(sheet.wall, made, run(sheet, made).debrief else continue)
   }
 }
 
@@ -288,10 +305,10 @@ test "a stub that's cut too short to be pulled further is kept if a cut scrapes 
   made = piece([bend("7 3/8", 88)], cut: "45 1/2")
   found = run(Job.stub.sheet(1), made).debrief else panic("there's no debrief")
   expect found.repair.pipe.length > made.length and found.remedy is :saw(_)
-  expect_right_remedy(:stub, made, found)
+  expect_right_remedy(Job.stub.sheet(1).wall, made, found)
 }
 
 test "a stub that's 3° over passes at 14 lengths, and not at the drawn one" {
-  expect saving_cuts(:stub, piece([bend("7 3/8", 96)]))
+  expect saving_cuts(Job.stub.sheet(1).wall, piece([bend("7 3/8", 96)]))
     == List.filled_by(14, i => length("46 1/4") + i)
 }
