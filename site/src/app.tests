@@ -106,7 +106,7 @@ test "a saved pipe whose curve runs off its end is set aside" {
   tab = open_bench()
   bend(tab, "7", 93)
   cut(tab, "40")
-  tab.store(:local, "logbook", (tab.stored(:local, "logbook") else "").replace("640", "160"))
+  tab.store(:local, "walls", (tab.stored(:local, "walls") else "").replace("640", "160"))
 
   // An open tab keeps the last pipe that it could read, and a fresh one starts over.
   expect steps.sum(tab).ends_with(`= 40"`)

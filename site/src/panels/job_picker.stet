@@ -17,7 +17,7 @@ table sketch_of(job: Job) -> Str {
 pub view JobPicker(on.pick: Job) {
   <nav aria-label="Jobs">
     for job in Job.all {
-      has_passed = workshop.book.work_on(job).has_passed
+      has_passed = workshop.progress.has_passed(job)
       <button
         class="ghost"
         aria-label={if has_passed { "{job.title}, passed" } else { job.title }}
@@ -33,9 +33,9 @@ pub view JobPicker(on.pick: Job) {
 }
 
 pub view Tally() {
-  passed = Job.all.count(job => workshop.book.work_on(job).has_passed)
+  passed = Job.all.count(job => workshop.progress.has_passed(job))
 
   <p class="hint tally">
-    "{passed} of {Job.all.size} jobs passed · {workshop.book.scrapped.with_noun("stick", "sticks")} scrapped"
+    "{passed} of {Job.all.size} jobs passed · {workshop.progress.scrapped.with_noun("stick", "sticks")} scrapped"
   </p>
 }

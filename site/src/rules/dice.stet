@@ -1,8 +1,8 @@
 // Chooses a wall's measurements from its number, in inches and to an eighth. It's all done in whole
 // numbers, so every browser gets the same wall.
 //
-// Saved work is kept under a wall's number, so changing a range or the order of the throws would put
-// people's pipes on other walls.
+// Saved work is kept under a wall's number, so changing a range or the order of the throws would
+// put people's pipes on other walls.
 import random { Rng }
 import ./inches
 

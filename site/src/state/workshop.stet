@@ -1,43 +1,45 @@
-// The job that's open, and the work that's been done on every job.
+// The job that's open, and the work that's been done on every wall.
 import storage
 import extra/undo
 import widgets/dialog
 import widgets/toasts
 import ../rules/pipe { Pipe, Refusal }
 import ../rules/jobs { Job }
+import ../rules/progress { Entry, Progress, WallId }
 import ../rules/logbook { Logbook }
 import ../rules/tape { Span }
 
 var history = undo.History<Pipe>.new()
 
+// The walls have a key of their own, so a tab that still has the old page open can't save over
+// them.
+live saved_earlier = storage.slot("logbook", Logbook {})
+
 // Undo mustn't erase what another tab has done.
-live saved = storage.slot("logbook", Logbook {}, on.outside_change: @history.clear())
+live saved =
+  storage.slot("walls", Progress(@saved_earlier.value), on.outside_change: @history.clear())
 
 // Each tab has its own open job, so that one can't switch the job under another.
 live open_job = storage.slot("job", Job.stub, area: :session)
 
-pub live book = @saved.value
+pub live progress = @saved.value
 pub live job = @open_job.value
-pub live sheet = @job.sheet(1)
-pub live pipe = @book.work_on(@job).pipe
+pub live wall = WallId { job: @job, number: 1 }
+pub live sheet = @wall.job.sheet(@wall.number)
+pub live pipe = @progress.work_on(@wall).pipe
 pub live can_undo = @history.can_undo()
 pub live can_redo = @history.can_redo()
-pub live readings = @book.work_on(@job).spans.filter_map(span => tape.measure(@sheet, span))
+pub live readings = @progress.work_on(@wall).spans.filter_map(span => tape.measure(@sheet, span))
 
 pub fn open(choice: Job) {
   if choice != @job { @history.clear() }
   @open_job.set(choice)
 }
 
-pub fn note(span: Span) {
-  current = @job
-  @saved.change(it => it.update(current, entry => entry.note(span)))
-}
+pub fn note(span: Span) { enter(:reading(span)) }
 
 pub fn record_pass() {
-  current = @job
-  if @book.work_on(current).has_passed { return }
-  @saved.change(it => it.update(current, entry => entry.has_passed = true))
+  if not @progress.record_of(@wall).has_passed { enter(:pass) }
 }
 
 // Does something to the pipe, as one step to undo. If it's refused, this says why and returns
@@ -49,18 +51,18 @@ pub fn work(step: fn(edit Pipe) fails Refusal) -> ignorable Bool {
     return false
   }
 
-  keep(changed)
+  enter(:pipe(changed))
   true
 }
 
 pub fn step_back() {
   var earlier = copy @pipe
-  if @history.undo(edit earlier) { keep(earlier) }
+  if @history.undo(edit earlier) { enter(:pipe(earlier)) }
 }
 
 pub fn step_forward() {
   var later = copy @pipe
-  if @history.redo(edit later) { keep(later) }
+  if @history.redo(edit later) { enter(:pipe(later)) }
 }
 
 // Asks whether to swap the pipe for a new stick, with this many of its bends made again.
@@ -84,12 +86,12 @@ pub fn scrap(keeping: Int = 0) -> ignorable Bool {
   // Another tab may have changed the pipe while the question was open.
   if not is_sure or @pipe != doomed { return false }
   @history.clear()
-  @saved.change(it => it.scrapped += 1)
-  keep(fresh)
+  @saved.change(it => it.count_scrap())
+  enter(:pipe(fresh))
   true
 }
 
-fn keep(kept: Pipe) {
-  current = @job
-  @saved.change(it => it.update(current, entry => entry.pipe = copy kept))
+fn enter(entry: Entry) {
+  current = @wall
+  @saved.change(it => it.enter(current, entry))
 }
