@@ -9,7 +9,8 @@ import ./panels/fit { Fit }
 import ./panels/help { Help, Shortcut }
 import ./panels/job_picker { JobPicker, Tally }
 import ./panels/measure { Measure }
-import ./rules/jobs { Job }
+import ./panels/wall_bar { WallBar }
+import ./rules/progress { WallId }
 import ./state/setup
 import ./state/workshop
 
@@ -22,8 +23,12 @@ table Step | label: Str {
 var step = Step.measure
 var shows_help = false
 
-fn open(job: Job) {
-  workshop.open(job)
+// The stage starts over whenever a wall is opened, even if it's the one that was open.
+var openings = 0
+
+fn open(wall: WallId) {
+  workshop.open(wall)
+  @openings += 1
   setup.reset()
   @step = :measure
 }
@@ -51,7 +56,7 @@ view Page() {
     <header class="masthead">
       <h1>"Conduit " <span>"Bending Bench"</span></h1>
       <Tally/>
-      <JobPicker on.pick={open(value)}/>
+      <JobPicker on.pick={open(workshop.wall_for(value))}/>
       <button class="ghost icon" aria-label="Help" on.click={@shows_help = true}>
         <Icon name={icons.circle_question_mark}/>
       </button>
@@ -72,7 +77,8 @@ view Page() {
           view label(item) { {item.label} }
         </tabs.Tabs>
       </div>
-      <tabs.Panel id="steps" class="stage" key={workshop.job}>
+      <WallBar on.open={open(value)}/>
+      <tabs.Panel id="steps" class="stage" key={@openings}>
         match @step {
           :measure => <Measure on.done={@step = :bend}/>
           :bend => <Bench on.done={@step = :fit}/>

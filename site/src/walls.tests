@@ -1,7 +1,10 @@
 // Choosing walls and passing them, as a person does it on the page.
-import test_tabs { BrowserTab, css, open_blank_tab }
+import json
+import test_tabs { BrowserTab, css, open_blank_tab, open_tab }
 import ./app
-import ./panels/steps { sum }
+import ./panels/steps { bend, cut, mark, sum }
+import ./rules/logbook { Logbook }
+import ./rules/progress { Progress, WallId }
 
 with test_tabs
 
@@ -21,7 +24,7 @@ test "work from before there were a hundred walls is kept, also once new work is
   tab = open_old_save()
   tab.click("Kicked 90")
   tab.click("Mark & bend")
-  steps.mark(tab, "10")
+  mark(tab, "10")
   tab.reload()
   expect tally(tab) == "1 of 8 jobs passed · 2 sticks scrapped"
   tab.click("Stub-up, passed")
@@ -31,4 +34,64 @@ test "work from before there were a hundred walls is kept, also once new work is
   expect tab.texts(css(".measurements dd")) == [`6" up, 54" across`]
   tab.click("Mark & bend")
   expect tab.is_visible(`Mark 1 at 9"`)
+}
+
+fn wall_shown(tab: BrowserTab) -> Text { tab.texts(css(".wall-number")).join("") }
+
+fn fresh_wall(tab: BrowserTab) { tab.click(css(".wall-bar button", text: "Fresh wall")) }
+
+fn tape_between(tab: BrowserTab, from: Str, to: Str) -> List<Text> {
+  for name in [from, to] { tab.click("Tape at the {name}") }
+  tab.texts(css(".measurements dd"))
+}
+
+fn make_stub(tab: BrowserTab, at: Str, pull: Int, length: Str) {
+  tab.click("Mark & bend")
+  bend(tab, at, pull)
+  cut(tab, length)
+  tab.click("Trial fit")
+}
+
+test "a pass offers a fresh wall, which opens bare at Measure, and the same pipe fails there" {
+  tab = open_tab("/")
+  expect tape_between(tab, "switch box", "outlet box") == [`12" down, 36" across`]
+  route = tab.attribute(css(".route"), "points")
+  make_stub(tab, "7 3/8", 93, "46")
+  expect tab.is_visible("It passes.") and wall_shown(tab) == "Wall 1"
+  tab.click(css(".stage button", text: "Fresh wall"))
+  expect wall_shown(tab) == "Wall 2" and tab.is_visible("Measure the wall")
+  expect tab.count(css(".measurements dd")) == 0 and tab.attribute(css(".route"), "points") != route
+  tab.click("Mark & bend")
+  expect sum(tab) == `120" straight = 120"`
+    and tab.is_disabled("Undo")
+    and wall_shown(tab) == "Wall 2"
+  make_stub(tab, "7 3/8", 93, "46")
+  expect tab.is_visible("It doesn't pass yet.")
+  expect tab.count(css(".stage button", text: "Fresh wall")) == 0
+}
+
+test "each tab keeps its own wall for each job, through a reload" {
+  (first, second) = (open_tab("/"), open_tab("/"))
+  for _ in 0..2 { fresh_wall(first) }
+  first.click("Offset")
+  expect wall_shown(first) == "Wall 1"
+  fresh_wall(first)
+  for tab in [first, second] { tab.reload() }
+  expect (wall_shown(first), wall_shown(second)) == ("Wall 2", "Wall 1")
+  first.click("Stub-up")
+  expect wall_shown(first) == "Wall 3"
+}
+
+test "with no other untouched wall, Fresh wall says so and changes nothing" {
+  var saved = Progress(Logbook {})
+  for number in 2..=100 { saved.enter(WallId { job: :stub, number }, :help) }
+  tab = open_blank_tab()
+  tab.store(:local, "walls", json.encode(saved))
+  tab.visit("/")
+  tab.click("Mark & bend")
+  if each(false, true) { mark(tab, "10") }
+  could_undo = not tab.is_disabled("Undo")
+  fresh_wall(tab)
+  expect tab.is_visible("This job has no other untouched wall.") and wall_shown(tab) == "Wall 1"
+  expect tab.is_visible("Try it on the wall") and tab.is_disabled("Undo") != could_undo
 }

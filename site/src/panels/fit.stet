@@ -2,14 +2,15 @@
 import icons { Icon }
 import ../rules/findings
 import ../rules/inches { show }
-import ../rules/jobs { Job }
+import ../rules/progress { WallId }
 import ../rules/trial
 import ../state/workshop
 import ./bend_log { BendLog }
 import ./debrief_card { DebriefCard }
 import ./fitted_wall { FittedWall }
+import ./wall_bar { FreshWall }
 
-pub view Fit(on.back, on.next: Job) {
+pub view Fit(on.back, on.next: WallId) {
   live tried = trial.run(workshop.sheet, workshop.pipe)
 
   task sign_off {
@@ -38,8 +39,9 @@ pub view Fit(on.back, on.next: Job) {
     </section>
     if @tried.debrief is some(debrief) { <DebriefCard debrief={debrief} on.restart={on.back()}/> }
     if @tried.passes() and workshop.job.next() is some(next) {
-      <button class="primary" on.click={on.next(next)}>"Next job: {next.title}"</button>
+      <button class="primary" on.click={on.next(workshop.wall_for(next))}>"Next job: {next.title}"</button>
     }
+    if @tried.passes() { <FreshWall on.open={on.next(value)}/> }
     <button class.primary={not @tried.passes()} on.click={on.back()}>"Back to the bench"</button>
   </div>
   <section class="tool laid-flat">

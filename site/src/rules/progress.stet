@@ -1,6 +1,6 @@
 // All that's kept between visits: each wall's pipe, tape readings and record.
 import json { Json }
-import ./dice { WallNumber }
+import ./dice { WallNumber, wall_count }
 import ./jobs { Job }
 import ./logbook { Logbook }
 import ./pipe { Pipe }
@@ -123,6 +123,43 @@ pub fn Progress.count_scrap(edit self) {
 
   @scrapped += 1
 }
+
+pub fn Progress.is_untouched(self, wall: WallId) -> Bool {
+  spec work = @work_on(wall)
+  claim result
+    == (work.spans.is_empty()
+      and work.record == :clean
+      and work.pipe.marks.is_empty()
+      and work.pipe.length == 120 * 16)
+
+  @work_on(wall) == Work {}
+}
+
+// The job's next untouched wall, going round from the last to the first.
+pub fn Progress.fresh_after(self, open: WallId) -> WallId? {
+  claim if result is some(fresh) {
+    fresh.job == open.job and fresh != open and @is_untouched(fresh)
+  }
+
+  // No untouched wall is passed over.
+  claim every number: WallNumber {
+    if number != open.number and @is_untouched(WallId { ..open, number }) {
+      result is some(fresh) and steps_on(open.number, fresh.number) <= steps_on(open.number, number)
+    }
+  }
+
+  for number in open.number + 1..=wall_count {
+    if @is_untouched(WallId { ..open, number }) { return WallId { ..open, number } }
+  }
+
+  for number in 1..open.number {
+    if @is_untouched(WallId { ..open, number }) { return WallId { ..open, number } }
+  }
+
+  none
+}
+
+spec fn steps_on(from: Int, to: Int) -> Int { (to - from).floor_mod(100) }
 
 pub fn Progress.has_passed(self, job: Job) -> Bool {
   claim result == any number: WallNumber { @record_of(WallId { job, number }).has_passed }

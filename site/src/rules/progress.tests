@@ -45,3 +45,21 @@ test "old work is wall 1's and has had help, even where its pipe was scrapped" {
   expect progress.work_on(wall_at(2)) == Work { record: :helped }
   expect progress.scrapped == 2 and progress.unaided_count() == 0
 }
+
+test "a wall is untouched until it has a reading, a mark, a cut, help or a pass" {
+  var marked = Pipe(), progress = Progress {}
+  marked.add_mark(16)
+  progress.enter(wall_at(0), :pipe(Pipe()))
+  expect progress.fresh_after(wall_at(1)) == wall_at(0)
+  progress.enter(
+    wall_at(0),
+    each(
+      Entry.reading(Span { from: 0, to: 1 }),
+      Entry.pipe(marked),
+      Entry.pipe(piece([], cut: "60")),
+      Entry.help,
+      Entry.pass,
+    ),
+  )
+  expect progress.fresh_after(wall_at(1)) == WallId { job: :stub, number: 2 }
+}

@@ -1,9 +1,10 @@
-// The job that's open, and the work that's been done on every wall.
+// The wall that's open, and the work that's been done on every wall.
 import storage
 import extra/undo
 import widgets/dialog
 import widgets/toasts
 import ../rules/pipe { Pipe, Refusal }
+import ../rules/dice { WallNumber }
 import ../rules/jobs { Job }
 import ../rules/progress { Entry, Progress, WallId }
 import ../rules/logbook { Logbook }
@@ -19,21 +20,26 @@ live saved_earlier = storage.slot("logbook", Logbook {})
 live saved =
   storage.slot("walls", Progress(@saved_earlier.value), on.outside_change: @history.clear())
 
-// Each tab has its own open job, so that one can't switch the job under another.
+// Each tab has its own open job and walls, so that one can't switch them under another.
 live open_job = storage.slot("job", Job.stub, area: :session)
+live open_walls = storage.slot("open walls", Map<Job, WallNumber>(), area: :session)
 
 pub live progress = @saved.value
 pub live job = @open_job.value
-pub live wall = WallId { job: @job, number: 1 }
+pub live wall = wall_for(@job)
 pub live sheet = @wall.job.sheet(@wall.number)
 pub live pipe = @progress.work_on(@wall).pipe
 pub live can_undo = @history.can_undo()
 pub live can_redo = @history.can_redo()
 pub live readings = @progress.work_on(@wall).spans.filter_map(span => tape.measure(@sheet, span))
 
-pub fn open(choice: Job) {
-  if choice != @job { @history.clear() }
-  @open_job.set(choice)
+// The wall that this tab last had open on a job.
+pub fn wall_for(job: Job) -> WallId { WallId { job, number: @open_walls.value.get(job) else 1 } }
+
+pub fn open(choice: WallId) {
+  if choice != @wall { @history.clear() }
+  @open_job.set(choice.job)
+  @open_walls.change(it => it[choice.job] = choice.number)
 }
 
 pub fn note(span: Span) { enter(:reading(span)) }
