@@ -3,12 +3,17 @@ import icons { Icon }
 import widgets/toasts
 import ../rules/progress { WallId }
 import ../state/workshop
+import ./wall_chart { WallChart }
 
 pub view WallBar(on.open: WallId) {
+  var shows_chart = false
+
   <div class="wall-bar">
     <b class="wall-number" role="status">"Wall {workshop.wall.number}"</b>
+    <button class="small" on.click={@shows_chart = true}><Icon name={icons.grid_3x3}/>"Chart of walls"</button>
     <FreshWall class="small" on.open={on.open(value)}/>
   </div>
+  if @shows_chart { <WallChart on.open={on.open(value)} on.close={@shows_chart = false}/> }
 }
 
 pub view FreshWall(on.open: WallId, ...button) {

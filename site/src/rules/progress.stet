@@ -135,6 +135,21 @@ pub fn Progress.is_untouched(self, wall: WallId) -> Bool {
   @work_on(wall) == Work {}
 }
 
+pub table Standing | label: Str {
+  untouched | "untouched"
+  begun | "begun"
+  passed | "passed"
+  passed_unaided | "passed unaided"
+}
+
+pub fn Progress.standing_of(self, wall: WallId) -> Standing {
+  match @record_of(wall) {
+    :passed_unaided => :passed_unaided
+    :passed => :passed
+    :clean | :helped => if @is_untouched(wall) { :untouched } else { :begun }
+  }
+}
+
 // The job's next untouched wall, going round from the last to the first.
 pub fn Progress.fresh_after(self, open: WallId) -> WallId? {
   claim if result is some(fresh) {
