@@ -21,12 +21,12 @@ test "passes and scrap are counted once, and remembered" {
   tab.click("Trial fit")
   tab.click("Start a new stick")
   tab.click("Scrap it")
-  expect tab.texts(css(".tally")) == ["0 of 8 jobs passed · 1 stick scrapped"]
+  expect tab.texts(css(".tally")) == ["0 of 8 jobs passed · 0 walls unaided · 1 stick scrapped"]
   bend(tab, "7 3/8", 93)
   cut(tab, "46")
   for name in ["Trial fit", "Mark & bend", "Trial fit", "Next job: Offset"] { tab.click(name) }
   tab.reload()
-  expect tab.texts(css(".tally")) == ["1 of 8 jobs passed · 1 stick scrapped"]
+  expect tab.texts(css(".tally")) == ["1 of 8 jobs passed · 0 walls unaided · 1 stick scrapped"]
   expect tab.is_visible("Stub-up, passed") and tab.is_visible("Job 2: Offset")
 }
 

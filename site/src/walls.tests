@@ -3,6 +3,9 @@ import json
 import test_tabs { BrowserTab, css, open_blank_tab, open_tab }
 import ./app
 import ./panels/steps { bend, cut, mark, sum }
+import ./rules/apprentice
+import ./rules/inches
+import ./rules/jobs { Job }
 import ./rules/logbook { Logbook }
 import ./rules/progress { Entry, Progress, WallId }
 
@@ -18,22 +21,31 @@ fn open_old_save() -> BrowserTab {
   tab
 }
 
+const clean = "This wall can still be passed unaided. Opening its numbers, or a failed trial's debrief, would end that."
+const helped = "This wall has had help, so it can no longer be passed unaided."
+const passed = "This wall has been passed, but not unaided."
+const passed_unaided = "This wall has been passed unaided."
+
 fn tally(tab: BrowserTab) -> Text { tab.texts(css(".tally")).join("") }
 
 test "work from before there were a hundred walls is kept, also once new work is saved" {
+  set_time_limit(120s)
   tab = open_old_save()
   tab.click("Kicked 90")
   tab.click("Mark & bend")
   mark(tab, "10")
   tab.reload()
-  expect tally(tab) == "1 of 8 jobs passed · 2 sticks scrapped"
+  expect tally(tab) == "1 of 8 jobs passed · 0 walls unaided · 2 sticks scrapped"
   tab.click("Stub-up, passed")
   tab.click("Mark & bend")
   expect tab.is_visible(`Mark 1 at 7 3/8"`) and sum(tab).ends_with(`= 46"`)
+  expect tab.is_visible(passed)
   tab.click("Offset")
   expect tab.texts(css(".measurements dd")) == [`6" up, 54" across`]
   tab.click("Mark & bend")
-  expect tab.is_visible(`Mark 1 at 9"`)
+  expect tab.is_visible(`Mark 1 at 9"`) and tab.is_visible(helped)
+  tab.click("Back-to-back")
+  expect tab.is_visible(clean)
 }
 
 fn wall_shown(tab: BrowserTab) -> Text { tab.texts(css(".wall-number")).join("") }
@@ -53,6 +65,7 @@ fn make_stub(tab: BrowserTab, at: Str, pull: Int, length: Str) {
 }
 
 test "a pass offers a fresh wall, which opens bare at Measure, and the same pipe fails there" {
+  set_time_limit(120s)
   tab = open_tab("/")
   expect tape_between(tab, "switch box", "outlet box") == [`12" down, 36" across`]
   route = tab.attribute(css(".route"), "points")
@@ -191,4 +204,128 @@ test "the chart gives each standing its own sign, and fits a window of 320 pixel
   expect tab.count(css(".walls svg")) == 3 and not tab.overflows_horizontally(css(".wall-chart"))
   signs = [98, 99, 100].map(number => tab.attribute(css("#wall-{number} path:first-child"), "d"))
   expect Set.of(signs).size == 3
+}
+
+fn numbers(tab: BrowserTab) -> List<Text> { tab.texts(css(".paper ol li")) }
+
+test "a first pass with no help is unaided, and stays so whatever comes later" {
+  set_time_limit(120s)
+  tab = open_tab("/")
+  _ = tape_between(tab, "switch box", "outlet box")
+  tab.click("Mark & bend")
+  tab.click("How it's done")
+  mark(tab, "10")
+  for name in ["Undo", "Redo", "New stick", "Scrap it"] { tab.click(name) }
+  expect tab.is_visible(clean)
+  make_stub(tab, "7 3/8", 93, "46")
+  expect tab.is_visible(passed_unaided)
+  for name in ["Measure", "Show me the numbers"] { tab.click(name) }
+  expect numbers(tab).size == 3 and tab.is_visible(passed_unaided)
+  expect tally(tab) == "1 of 8 jobs passed · 1 wall unaided · 1 stick scrapped"
+  fresh_wall(tab)
+  expect tab.count(css(".paper ol")) == 0 and tab.is_visible(clean)
+  make_stub(tab, "7 3/8", 93, "46")
+  expect tab.is_visible(helped)
+  open_wall(tab, 1)
+  tab.click("Mark & bend")
+  expect sum(tab).ends_with(`= 46"`) and tab.is_visible(`Mark 1 at 7 3/8"`)
+  expect tab.is_visible(passed_unaided) and charted(tab, "passed unaided") == ["1"]
+}
+
+test "leaving a trial for another wall or job gives that one no help" {
+  tab = open_tab("/")
+  make_stub(tab, "7 3/8", each(93, 100), "46")
+  match each(0..3) {
+    0 => fresh_wall(tab)
+    1 => open_wall(tab, 50)
+    else => tab.click("Offset")
+  }
+
+  expect tab.is_visible("Measure the wall") and tab.is_visible(clean)
+}
+
+test "the numbers are help wherever they're opened, and are hidden when a wall opens again" {
+  tab = open_tab("/")
+  tab.click(each("Measure", "Mark & bend"))
+  tab.press_in("Show me the numbers", "enter")
+  expect numbers(tab).size == 3 and tab.is_visible(helped)
+  open_wall(tab, 1)
+  expect tab.count(css(".paper ol")) == 0 and tab.is_visible(helped)
+}
+
+// The mark is 4 5/8" less than the drop, and the cut is 2" less than both readings.
+test "wall 37 is the same in another browser, and passing it gives the job its tick" {
+  (tab, other) = (open_tab("/"), open_tab("/", browser: "another"))
+  for one in [tab, other] {
+    open_wall(one, 37)
+    expect tape_between(one, "switch box", "outlet box") == [`18 3/8" down, 32 1/2" across`]
+  }
+
+  tab.click("Show me the numbers")
+  expect numbers(tab) == [
+    `The stub is 18 3/8" + 3/8". Take off 5", and mark 13 3/4".`,
+    "Arrow on the mark, hook toward the red end. Pull to 93° to keep 90°.",
+    `Cut to 18 3/8" + 32 1/2" - 2" = 48 7/8".`,
+  ]
+  make_stub(tab, "13 3/4", 93, "48 7/8")
+  expect tab.is_visible("It passes.") and tab.is_visible("Stub-up, passed")
+  expect charted(tab, "passed") == ["37"] and charted(tab, "untouched").has("1")
+}
+
+test "a debrief is help, which a new stick and a reload don't take back" {
+  set_time_limit(120s)
+  tab = open_tab("/")
+  open_wall(tab, 37)
+  make_stub(tab, "13 3/4", 100, "48 7/8")
+  expect tab.texts(css(".headline")) == ["Bend 1 is 7° over."] and tab.is_visible(helped)
+  expect tab.texts(css(".laid-flat h3")) == [`A pipe that would pass, cut to 48 7/8"`]
+  expect tab.texts(css("tbody tr > :first-child")) == [`1 at 13 3/4"`]
+  for name in ["Start a new stick", "Scrap it"] { tab.click(name) }
+  tab.reload()
+  make_stub(tab, "13 3/4", 93, "48 7/8")
+  expect tab.is_visible("It passes.") and tab.is_visible(passed)
+  expect tally(tab) == "1 of 8 jobs passed · 0 walls unaided · 1 stick scrapped"
+  fresh_wall(tab)
+  expect wall_shown(tab) == "Wall 38" and tab.is_visible(clean)
+}
+
+test "a pipe that's undone to a good one after its debrief doesn't pass unaided" {
+  tab = open_tab("/")
+  tab.click("Mark & bend")
+  bend(tab, "7 3/8", 93)
+  for length in ["46", "40"] { cut(tab, length) }
+  tab.click("Trial fit")
+  tab.press("ctrl+z")
+  expect tab.is_visible("It passes.") and tab.is_visible(passed)
+}
+
+test "help in one tab counts in another, which stays on its own wall" {
+  set_time_limit(120s)
+  (first, second) = (open_tab("/"), open_tab("/"))
+  for tab in [first, second] {
+    tab.click("Kicked 90")
+    open_wall(tab, 5)
+  }
+
+  first.click("Show me the numbers")
+  orders = apprentice.read(:kick, numbers(first))
+  first.click("Show me the numbers")
+  expect numbers(first) == []
+  open_wall(first, 6)
+  expect wall_shown(second) == "Wall 5" and second.is_visible(helped)
+  second.reload()
+  expect wall_shown(second) == "Wall 5" and second.is_visible(helped)
+
+  // The two tabs take turns at their own walls.
+  for tab in [first, second] { tab.click("Mark & bend") }
+  for i, order in orders.bends {
+    bend(second, inches.show(order.mark), order.pull, roll: order.roll)
+    mark(first, "{i + 1}")
+  }
+
+  cut(second, inches.show(orders.cut))
+  second.click("Trial fit")
+  expect second.is_visible("It passes.") and second.is_visible(passed)
+  expect first.is_visible(clean) and first.is_visible(`Mark 2 at 2"`)
+  expect sum(first) == `120" straight = 120"`
 }

@@ -9,6 +9,8 @@ pub view DebriefCard(debrief: Debrief, on.restart) {
   live told = advice.of(debrief, workshop.pipe)
   live sound_count = repair.shared_count(workshop.pipe.bends, debrief.repair.pipe.bends)
 
+  task count_as_help { workshop.record_help() }
+
   <section class="tool debrief">
     <h3><Icon name={icons.hard_hat}/>"Debrief"</h3>
     if debrief.remedy is :saw(length) {

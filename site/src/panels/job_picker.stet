@@ -1,4 +1,4 @@
-// The row of jobs, each with a sketch of its shape and a tick once it has passed.
+// The row of jobs, each with a sketch of its shape and a tick once any of its walls has passed.
 import icons { Icon }
 import ../rules/jobs { Job }
 import ../state/workshop
@@ -34,8 +34,9 @@ pub view JobPicker(on.pick: Job) {
 
 pub view Tally() {
   passed = Job.all.count(job => workshop.progress.has_passed(job))
+  unaided = workshop.progress.unaided_count().with_noun("wall", "walls")
 
   <p class="hint tally">
-    "{passed} of {Job.all.size} jobs passed · {workshop.progress.scrapped.with_noun("stick", "sticks")} scrapped"
+    "{passed} of {Job.all.size} jobs passed · {unaided} unaided · {workshop.progress.scrapped.with_noun("stick", "sticks")} scrapped"
   </p>
 }

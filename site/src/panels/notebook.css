@@ -10,4 +10,5 @@ details { margin: 0; padding: 0; border: 0; background: none }
 details + details { border-top: 1px dashed #b9ae8f }
 summary { padding-block: 6px; color: inherit; font-weight: 700; outline-color: currentColor }
 ul, ol { display: grid; gap: 6px; margin: 0 0 10px; padding-left: 1.2em; font-size: 0.9rem }
+.rounding { margin: 0 0 8px; font-size: 0.8rem; font-style: italic }
 li::marker { color: #7a6f50 }

@@ -1,9 +1,16 @@
 // The open wall's number, and the ways to another.
 import icons { Icon }
 import widgets/toasts
-import ../rules/progress { WallId }
+import ../rules/progress { Record, WallId }
 import ../state/workshop
 import ./wall_chart { WallChart }
+
+table in_words(record: Record) -> Str {
+  :clean => "This wall can still be passed unaided. Opening its numbers, or a failed trial's debrief, would end that."
+  :helped => "This wall has had help, so it can no longer be passed unaided."
+  :passed => "This wall has been passed, but not unaided."
+  :passed_unaided => "This wall has been passed unaided."
+}
 
 pub view WallBar(on.open: WallId) {
   var shows_chart = false
@@ -12,6 +19,7 @@ pub view WallBar(on.open: WallId) {
     <b class="wall-number" role="status">"Wall {workshop.wall.number}"</b>
     <button class="small" on.click={@shows_chart = true}><Icon name={icons.grid_3x3}/>"Chart of walls"</button>
     <FreshWall class="small" on.open={on.open(value)}/>
+    <p class="hint record {workshop.record.name}" role="status">{in_words(workshop.record)}</p>
   </div>
   if @shows_chart { <WallChart on.open={on.open(value)} on.close={@shows_chart = false}/> }
 }

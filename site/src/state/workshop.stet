@@ -29,6 +29,7 @@ pub live job = @open_job.value
 pub live wall = wall_for(@job)
 pub live sheet = @wall.job.sheet(@wall.number)
 pub live pipe = @progress.work_on(@wall).pipe
+pub live record = @progress.record_of(@wall)
 pub live can_undo = @history.can_undo()
 pub live can_redo = @history.can_redo()
 pub live readings = @progress.work_on(@wall).spans.filter_map(span => tape.measure(@sheet, span))
@@ -44,8 +45,12 @@ pub fn open(choice: WallId) {
 
 pub fn note(span: Span) { enter(:reading(span)) }
 
+pub fn record_help() {
+  if @record == :clean { enter(:help) }
+}
+
 pub fn record_pass() {
-  if not @progress.record_of(@wall).has_passed { enter(:pass) }
+  if not @record.has_passed { enter(:pass) }
 }
 
 // Does something to the pipe, as one step to undo. If it's refused, this says why and returns
