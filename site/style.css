@@ -14,7 +14,7 @@
 }
 
 /* The page is no wider than lets the picture and the pipe under it share the window. */
-.page { max-width: max(68rem, 185dvh - 9rem); margin-inline: auto; padding: 0 20px 32px }
+.page { max-width: max(68rem, 185dvh - 13.5rem); margin-inline: auto; padding: 0 20px 32px }
 
 .masthead {
   display: flex;

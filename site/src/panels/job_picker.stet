@@ -37,6 +37,7 @@ pub view Tally() {
   unaided = workshop.progress.unaided_count().with_noun("wall", "walls")
 
   <p class="hint tally">
-    "{passed} of {Job.all.size} jobs passed · {unaided} unaided · {workshop.progress.scrapped.with_noun("stick", "sticks")} scrapped"
+    "{passed} of {Job.all.size} jobs passed · {unaided} unaided · "
+    <span>"{workshop.progress.scrapped.with_noun("stick", "sticks")} scrapped"</span>
   </p>
 }

@@ -4,5 +4,7 @@
 .record.passed_unaided { color: var(--good) }
 
 @media (max-width: 900px) {
+  .wall-bar { column-gap: 4px }
+  .wall-bar button { padding-inline: 6px }
   .record { margin: 0 }
 }
