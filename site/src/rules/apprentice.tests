@@ -77,7 +77,8 @@ pub fn read(job: Job, working: [Text]) -> Orders {
       bends += words.outer_bends()
     }
     :wide_saddle => {
-      (second, first) = (words.length_after("Mark "), words.length_after("before that, at "))
+      (second, first) =
+        (words.length_after("short of it, at "), words.length_after("before that, at "))
       (third, fourth) = (words.length_after(`2" to `), words.length_after("more to "))
       pull = words.degrees_after("Pull each to ")
       for (mark, phrase) in [

@@ -60,7 +60,7 @@ pub fn saddle(across: F64, to_drain: F64, out: F64) -> Answer {
   Answer {
     working: [
       "Rise {hop.sum}. The center is {show(to_drain)} + {count(hop.rise)} × 3/16\" = {show(center)}. Pull to 48° on the notch.",
-      "Mark {show(hop.spread)} to each side. Roll to 180° and pull to 24° on the arrow: {hop.outer_marks(center)}.",
+      "Mark 2 1/2 × {show(hop.rise)} = {show(hop.spread)} to each side. Roll to 180° and pull to 24° on the arrow: {hop.outer_marks(center)}.",
       "Cut to {show(across)} + {count(hop.rise)} × 3/8\" = {show(cut)}.",
     ],
     example: example(hop.bends(center, roll: 0), cut),
@@ -77,7 +77,7 @@ pub fn wide_saddle(across: F64, to_duct: F64, width: F64, out: F64) -> Answer {
   cut = across + 2.0 * shrink
   Answer {
     working: [
-      "The duct is {show(to_duct)} away and stands {show(out)} out, so rise 1\" more, which is {show(rise)}. Mark {show(second)}, and {show(slope)} before that, at {show(first)}.",
+      "The duct is {show(to_duct)} away and stands {show(out)} out, so rise 1\" more, which is {show(rise)}. Mark 2\" short of it, at {show(second)}, and 2 × {show(rise)} = {show(slope)} before that, at {show(first)}.",
       "Cross {show(width)} + 2 × 2\" to {show(third)}, and go {show(slope)} more to {show(fourth)}.",
       "Pull each to 31° on the arrow, rolled to 0°, 180°, 180° and 0°.",
       "Each offset shrinks {count(rise)} × 1/4\" = {show(shrink)}. Cut to {show(across)} + 2 × {show(shrink)} = {show(cut)}.",
@@ -132,7 +132,7 @@ pub fn home_run(down: F64, across: F64, down_to_panel: F64, to_drain: F64, out: 
     working: [
       "The panel's bottom is {show(down_to_panel)} down, so drop 4\" more, to {show(drop)}. Mark {first.sum}, and pull to 93° on the arrow.",
       "Rise {hop.sum}. The saddle's center is 3/8\" + {show(to_drain)} + {count(hop.rise)} × 3/16\" from the back of the 90, at {show(center)}. Notch, roll to 90°, 48°.",
-      "Mark {show(hop.spread)} to each side. Roll to 270° and pull to 24° on the arrow: {hop.outer_marks(center)}.",
+      "Mark 2 1/2 × {show(hop.rise)} = {show(hop.spread)} to each side. Roll to 270° and pull to 24° on the arrow: {hop.outer_marks(center)}.",
       "The saddle shrinks {count(hop.rise)} × 3/8\" = {show(hop.shrink)}. Mark {show(across)} + 3/4\" + {show(hop.shrink)} from the back of the 90, at {show(last)}. Star, hook toward the far end, roll to 0°, 93°.",
       "The last leg is {show(drop)} - {show(down)} = {show(last_leg)}. Cut to {show(drop)} + {show(across)} + {show(last_leg)} - 2 × 2\" + {show(hop.shrink)} = {show(cut)}.",
     ],
