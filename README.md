@@ -69,13 +69,13 @@ Where the brief is silent, the page does this:
 - A wall opens at Measure, with its numbers hidden. Each tab keeps its own open wall for each job, through
   a reload, starting from wall 1.
 - Each wall keeps its own pipe, tape readings and record. Changing walls scraps nothing, and leaves
-  nothing to undo.
+  nothing to undo. Tabs share that work, and if two save within a few milliseconds, one change can be lost.
 
 ### Passing unaided
 
 - A wall has had *help* once its numbers or a debrief have been shown. Every trial that fails has a
   debrief, even that of a straight stick. The tape, the rules of thumb, Undo and a new stick aren't help.
-  Nothing takes help back.
+  Nothing takes help back, so long as the browser keeps what the page saves. If it refuses, the page says so.
 - A wall is *passed unaided* if it had no help before its first pass. Later help doesn't take that away.
 - A job gets its tick when any of its walls passes. The tally also counts the walls passed unaided.
 - Work that was saved when each job had one wall is kept as wall 1's, and counts as having had help. That
@@ -127,6 +127,20 @@ each hook is turned round. Whatever length a failed pipe is cut to, the first of
 These are claims in site/src/rules. They're about calls that return, and don't rule out a panic or a
 search that never ends.
 
+**The walls**
+
+- Each wall's worked pipe is bent and cut by the bench's own rules, and passes on that wall. The compiler
+  does that for all 800, and a claim fails unless all pass. That the words describe that pipe is only tested.
+- Saving a reading, a pipe, help or a pass on one wall leaves every other wall's work as it was.
+- A wall becomes passed unaided just when it passes with no help or pass saved before, and then stays so.
+  Once it has had help without a pass, nothing makes it passed unaided. That the page saves help whenever
+  it shows the numbers or a debrief, and saves each thing under the open wall, is only tested.
+- A job has its tick just when one of its walls has passed.
+- "Fresh wall" picks the nearest other untouched wall of the job, going up and round, and finds none only if
+  there's none.
+- Old work is on wall 1 with its pipe, readings and pass, and has had help. Every other wall starts
+  untouched, and the count of scrap is kept.
+
 **The pipe**
 
 - The portions add up exactly to the cut length, and none is negative. Each curve is as long as its
@@ -153,8 +167,7 @@ search that never ends.
 
 **The debrief**
 
-- A passing pipe gets no debrief. Every failed pipe gets one, on any job whose worked answer passes.
-  The compiler fits each of the eight worked answers to its wall, and a claim fails unless all pass.
+- A passing pipe gets no debrief. Every failed pipe gets one, on any wall whose worked answer passes.
 - The pipe that a debrief recommends fits within the allowance. That holds because each one is checked
   by the fitting before it's offered. Choosing among the pipes that fit is only tested.
 - A bend that's blamed is one of yours that the recommended pipe doesn't have. A bend that's asked for
@@ -172,8 +185,9 @@ search that never ends.
 ## What's checked as the page runs
 
 - A saved pipe can't be read if a curve is off the pipe, two overlap, or a bend has no mark of its own.
-  All the saved work is then set aside, including the other jobs' pipes and passes. The bench never saves
-  such a pipe, so it takes an edit by hand or a stricter rule in a later version.
+  All the saved work is then set aside, including the other walls' pipes, passes and help, and the page
+  goes back to any work from when each job had one wall. The bench never saves such a pipe, so it takes an
+  edit by hand or a stricter rule in a later version.
 
 ## What's only tested
 
@@ -181,6 +195,11 @@ search that never ends.
   code with it. On drawn pipes, the two have to agree on the shape and the gap to 0.002", and on
   clearing and passing unless a pipe is within 0.003" or 0.003° of a limit. The fitting can miss a graze
   that's under 1/128" deep.
+- On all 800 walls: that a pipe made from the words of the worked answer passes, and that the tape and a
+  pencil give its marks and cut. rules/apprentice.tests does both, and shares no sums with the page.
+- Also on all 800: that they vary, fit the picture and match their job's description, that no pipe carries
+  over from wall 1 or to the next wall, and that none has moved since it was released.
+- The chart, the count of unaided walls, each tab's open wall, and that Undo stays on its wall.
 - That the recommended pipe follows the rule above.
 - That it can be made at the bench, with rolls in steps of 5°.
 - That a new stick is offered just when your pipe can't be made into the drawn one and no cut saves it,
@@ -196,8 +215,8 @@ search that never ends.
 
 | In site/src | |
 |-|-|
-| rules/ | The bender, the pipe, its shape, the jobs, the fitting and the debrief, with no vars or views |
-| state/ | The open job, the saved work, undo, and the bender's setup and handle |
+| rules/ | The bender, the pipe, its shape, the jobs' walls and worked answers, the fitting, the debrief and each wall's record, with no vars or views |
+| state/ | The open wall, the saved work, undo, and the bender's setup and handle |
 | scene/ | The camera and the SVG drawings |
 | panels/ | The three steps and their controls |
 
@@ -206,4 +225,6 @@ gestures. It leaves out these parts:
 
 - zoomable, because a drag there slides a flat picture, and here it has to turn the scene.
 - panes, because the pictures have a fixed shape and the controls a fixed width.
+- data_table's grid, for the chart of walls, because that's one list of buttons and has no rows of fields.
+- list_keys, because it moves along one line, and the chart's arrows go both ways.
 - menus, because the one list to pick from is plain text, which a `<select>` suits.

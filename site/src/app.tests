@@ -33,6 +33,7 @@ test "passes and scrap are counted once, and remembered" {
 test "the keys on the help sheet work" {
   tab = open_tab("/")
   tab.press("?")
+  expect tab.is_visible("Each job has 100 walls,") and tab.is_visible("To pass a wall unaided,")
   tab.click("Got it")
   tab.press("b")
   mark(tab, "10")

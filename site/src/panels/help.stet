@@ -35,6 +35,17 @@ pub view Help(on.close) {
       `Any shape passes if it ends within 1/2" and 5° of the second knockout, touches nothing, and stays within the job's bend allowance. It's tried from both boxes and every way round.`
     </p>
     <p>
+      <b>"Each job has 100 walls,"</b>
+      " and a number gives the same wall in every browser. Open any from the chart, where the arrow keys move, or press Fresh wall for the next one with no tape reading, mark, cut, help or pass. Each wall keeps its own pipe, readings and record, and each tab its own open wall. The numbers are worked from that wall's tape readings, to the nearest sixteenth."
+    </p>
+    <p>
+      <b>"To pass a wall unaided,"</b>
+      " pass it before you open its numbers or see a debrief, which every failed trial shows. Nothing takes that help back, but help after a pass costs nothing. The tape, the rules of thumb, Undo and a new stick aren't help. Work from before there were 100 walls is on wall 1, and counts as having had help."
+    </p>
+    <p>
+      "A job gets its tick when any of its walls passes, and the tally counts the walls passed unaided."
+    </p>
+    <p>
       "Drag a picture to look round it. Or tab to it, and turn it with the arrow keys, slide it with Shift and an arrow, and zoom with + and -."
     </p>
     <shortcuts.Sheet commands={commands}/>
