@@ -39,7 +39,9 @@ pub view Fit(on.back, on.next: WallId) {
     </section>
     if @tried.debrief is some(debrief) { <DebriefCard debrief={debrief} on.restart={on.back()}/> }
     if @tried.passes() and workshop.job.next() is some(next) {
-      <button class="primary" on.click={on.next(workshop.wall_for(next))}>"Next job: {next.title}"</button>
+      <button class="primary" on.click={on.next(workshop.wall_for(next))}>
+        "Next job: {next.title}"
+      </button>
     }
     if @tried.passes() { <FreshWall on.open={on.next(value)}/> }
     <button class.primary={not @tried.passes()} on.click={on.back()}>"Back to the bench"</button>

@@ -6,9 +6,9 @@ import ../state/workshop
 import ./wall_chart { WallChart }
 
 table in_words(record: Record) -> Str {
-  :clean => "This wall can still be passed unaided. Opening its numbers, or a failed trial's debrief, would end that."
-  :helped => "This wall has had help, so it can no longer be passed unaided."
-  :passed => "This wall has been passed, but not unaided."
+  :clean          => "This wall can still be passed unaided. Opening its numbers, or a failed trial's debrief, would end that."
+  :helped         => "This wall has had help, so it can no longer be passed unaided."
+  :passed         => "This wall has been passed, but not unaided."
   :passed_unaided => "This wall has been passed unaided."
 }
 
@@ -17,11 +17,15 @@ pub view WallBar(on.open: WallId) {
 
   <div class="wall-bar">
     <b class="wall-number" role="status">"Wall {workshop.wall.number}"</b>
-    <button class="small" on.click={@shows_chart = true}><Icon name={icons.grid_3x3}/>"Chart of walls"</button>
+    <button class="small" on.click={@shows_chart = true}>
+      <Icon name={icons.grid_3x3}/>"Chart of walls"
+    </button>
     <FreshWall class="small" on.open={on.open(value)}/>
     <p class="hint record {workshop.record.name}" role="status">{in_words(workshop.record)}</p>
   </div>
-  if @shows_chart { <WallChart on.open={on.open(value)} on.close={@shows_chart = false}/> }
+  if @shows_chart {
+    <WallChart on.open={on.open(value)} on.close={@shows_chart = false}/>
+  }
 }
 
 pub view FreshWall(on.open: WallId, ...button) {

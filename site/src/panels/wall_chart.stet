@@ -54,7 +54,9 @@ pub view WallChart(on.open: WallId, on.close) {
     </div>
     <ul class="legend">
       for standing in Standing.all {
-        <li><span class="tile {standing.name}"><Sign standing={standing}/></span>{standing.label}</li>
+        <li>
+          <span class="tile {standing.name}"><Sign standing={standing}/></span>{standing.label}
+        </li>
       }
     </ul>
     <footer><button on.click={on.close()}>"Close"</button></footer>

@@ -136,10 +136,10 @@ pub fn Progress.is_untouched(self, wall: WallId) -> Bool {
 }
 
 pub table Standing | label: Str {
-  untouched | "untouched"
-  begun | "begun"
-  passed | "passed"
-  passed_unaided | "passed unaided"
+  untouched        | "untouched"
+  begun            | "begun"
+  passed           | "passed"
+  passed_unaided   | "passed unaided"
 }
 
 pub fn Progress.standing_of(self, wall: WallId) -> Standing {
