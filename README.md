@@ -50,7 +50,7 @@ Where the brief is silent, the page does this:
 ### The walls
 
 - Each job has walls 1 to 100. A number gives the same wall in every browser, so a class can be set
-  "Offset, wall 37". Wall 1 is on whole inches, and the others are on eighths.
+  "Offset, wall 37". Wall 1's boxes sit on whole inches, and the others' on eighths.
 - A job's walls have the same boxes, kinds of obstacle, allowance and rules of thumb. The distances along
   the run vary, and so does the stub, rise or kick. A saddle's rise varies with the size of its drain or duct.
 - No two walls of a job have the same worked pipe. Wall 1's passes on no other wall, and no wall's passes
