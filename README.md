@@ -8,6 +8,13 @@ server, and it keeps your work in the browser. It's written in Stet, whose pages
     stet prove --thorough
     stet test --thorough --scripts    # some of the page tests need Chromium
 
+## An open question
+
+Should an example give the numbers of a wall that can still be passed unaided? Its ticket makes no exception,
+but that would break one of two rules below. Either the wall could pass unaided after its numbers were shown,
+or something done on the next wall would change its record. So for now that example gives just the tape's
+reading. To give the numbers too, one of those rules has to be eased.
+
 ## Using it
 
 1. **Measure.** Pick two yellow points on the wall to run a tape between them. Each job comes with
@@ -18,7 +25,7 @@ server, and it keeps your work in the browser. It's written in Stet, whose pages
    responsible, and draws a pipe that would have passed.
 
 Then press **Fresh wall** for new measurements, or pick one from the **Chart of walls**, and try to pass
-it unaided.
+it unaided. If you get stuck, **Example: wall N** shows how the wall before was worked.
 
 Drag any picture to look round it. Press `?` for help and the keys.
 
@@ -30,6 +37,8 @@ Drag any picture to look round it. Press `?` for help and the keys.
 - On every wall, a pipe made exactly as its worked answer reads can be bent at the bench, and passes.
 - Nothing that's done on one wall changes the pipe, readings or record of another.
 - A wall never counts as passed unaided if its numbers or a debrief were shown first.
+- An example's numbers read word for word as that wall's own "Show me the numbers" does.
+- Reading an example never costs the unaided pass of the wall that's open.
 
 Where the brief is silent, the page does this:
 
@@ -80,6 +89,16 @@ Where the brief is silent, the page does this:
 - A job gets its tick when any of its walls passes. The tally also counts the walls passed unaided.
 - Work that was saved when each job had one wall is kept as wall 1's, and counts as having had help. That
   includes a job whose pipe was then scrapped or undone, since its debrief may have been seen.
+
+### The example
+
+- "Example: wall N" comes between "How it's done" and "Show me the numbers", at Measure and at Mark & bend.
+  N is one less than the open wall's number, in the same job, so wall 1 has no example.
+- It says that its figures are for wall N. It gives what the tape reads there from the left box to the right
+  one, whether or not that reading was taken, and then wall N's numbers.
+- While wall N can still be passed unaided, its numbers are left out, and the example says why. They're given
+  once it has had help or passed.
+- It starts closed whenever a wall or a step is opened. It isn't help, and it changes nothing on any wall.
 
 ### What the debrief names
 
