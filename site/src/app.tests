@@ -1,6 +1,6 @@
-import test_tabs { BrowserTab, css, open_tab }
+import test_tabs { css, open_tab }
 
-import ./panels/steps { bend, cut, mark, open_bench }
+import ./panels/steps { bend, cut, loose_fractions, mark, open_bench }
 import ./rules/jobs { Job }
 import ./rules/tape
 
@@ -114,22 +114,6 @@ test "a saved pipe whose curve runs off its end is set aside" {
   tab.reload()
   tab.click("Mark & bend")
   expect steps.sum(tab) == `120" straight = 120"`
-}
-
-// Each fraction on the page that a line could part from its whole inches, since there's a plain
-// space between them. A control's name, which `screen` puts in brackets, isn't laid out.
-fn loose_fractions(tab: BrowserTab) -> List<Text> {
-  var loose = List<Text>()
-  for part in tab.screen().split('[') {
-    words = (part.cut_last(']').1 else part).split(' ').list()
-    for i in 1..words.size {
-      (above, below) = words[i].cut('/')
-      is_fraction = below is not none and above.parse_digits(10) is not none
-      if is_fraction and words[i - 1].bytes.last()?.is_digit() == true { loose.push(words[i]) }
-    }
-  }
-
-  loose
 }
 
 test "no length can be split between lines, at any step of any job" {

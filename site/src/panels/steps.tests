@@ -36,3 +36,19 @@ pub fn coordinates(tab: BrowserTab, selector: Str) -> List<F64> {
   points = (tab.attribute(css(selector), "points") else "").replace(",", " ")
   points.split(' ').list().filter_map(number => number.to_float())
 }
+
+// Each fraction on the page that a line could part from its whole inches, since there's a plain
+// space between them. A control's name, which `screen` puts in brackets, isn't laid out.
+pub fn loose_fractions(tab: BrowserTab) -> List<Text> {
+  var loose = List<Text>()
+  for part in tab.screen().split('[') {
+    words = (part.cut_last(']').1 else part).split(' ').list()
+    for i in 1..words.size {
+      (above, below) = words[i].cut('/')
+      is_fraction = below is not none and above.parse_digits(10) is not none
+      if is_fraction and words[i - 1].bytes.last()?.is_digit() == true { loose.push(words[i]) }
+    }
+  }
+
+  loose
+}
