@@ -3,7 +3,8 @@ import icons { Icon }
 import ../rules/fitting
 import ../rules/jobs { Sheet }
 import ../rules/shape { Point, Shape }
-import ../rules/tape { Reading, Span }
+import ../rules/tape { Leg, Reading, Span }
+import ../rules/wall { WallBox }
 import ../scene/camera { Camera }
 import ../scene/hung
 import ../scene/room
@@ -34,12 +35,7 @@ pub view Measure(on.done) {
     }
     view overlay() {
       for box in [workshop.sheet.wall.left, workshop.sheet.wall.right] key box.name {
-        middle = box.knockout - shape.heading(box.exit()) * 2.0
-        <Over
-          spot={@camera.project(
-            middle + shape.y_axis * (if box.facing == :up { -4.2 } else { 4.2 })
-          )}
-        >
+        <Over spot={@camera.project(place_for_name(box, @shown?.legs else []))}>
           <span class="tag wide-only">{box.name}</span>
         </Over>
       }
@@ -92,6 +88,18 @@ pub view Measure(on.done) {
     <notebook.Method is_open={true}/>
   </div>
   <Introduction/>
+}
+
+// A name goes above its box, unless the pipe or the tape's "up" label needs that room.
+fn place_for_name(box: WallBox, legs: [Leg]) -> Point {
+  is_below = match box.facing {
+    :up => true
+    :down => false
+    :left | :right => legs.any(leg => leg.from == box.knockout and leg.to.y > leg.from.y)
+  }
+
+  middle = box.knockout - shape.heading(box.exit()) * 2.0
+  middle + shape.y_axis * (if is_below { -4.2 } else { 4.2 })
 }
 
 fn suggested_route(sheet: Sheet) -> List<Point> {

@@ -33,3 +33,25 @@ test "a tape that's hooked and then abandoned measures nothing" {
   expect tab.is_visible("Now pick a second point to read the tape there.")
   expect tab.count(css(".measurements dd")) == 0
 }
+
+test "on Offset, the tape's labels keep clear of the boxes' names" {
+  set_time_limit(120s)
+  tab = open_tab("/")
+  tab.click("Offset")
+  for (number, rise) in [(1, `6" up`), (12, `4 7/8" up`)] {
+    tab.click("Chart of walls")
+    tab.click(css("#wall-{number}"))
+    for name in ["outlet box", "thermostat box"] { tab.click("Tape at the {name}") }
+    for width in [901, 1280] {
+      tab.resize(width, 800)
+      expect tab.texts(css(".leg.plumb")) == [rise] and tab.is_visible("outlet box")
+      (picture, tags) = (tab.bounding_box(css(".viewport")), tab.bounding_boxes(css(".tag")))
+      expect tags.size == 4
+      for i, tag in tags {
+        expect not tags[..i].any(other => other.overlaps(tag))
+        expect picture.x <= tag.x and tag.x + tag.width <= picture.x + picture.width
+        expect picture.y <= tag.y and tag.y + tag.height <= picture.y + picture.height
+      }
+    }
+  }
+}
