@@ -45,6 +45,7 @@ Where the brief is silent, the page does this:
 - The pipe is ten feet of half-inch EMT, 0.706" across. The bender takes up 5", and each degree of a
   curve uses 0.0811". Lengths go to a sixteenth of an inch, and rolls to 5°.
 - A length is never split between two lines, and can be copied from the page into a field.
+- A box with its knockout in the side has its name above it, or below while the tape rises from it.
 - A curve starts at the arrow and grows away from the hook. The notch is at the middle of a 45, and the
   star is one take-up short of the end of a 90. A roll is clockwise, as seen from the red end.
 - Springback is 1° on a pull of up to 35°, 2° up to 70°, and 3° past that. That's a teaching model,
@@ -143,8 +144,8 @@ each hook is turned round. Whatever length a failed pipe is cut to, the first of
 
 ## What's proved
 
-These are claims in site/src/rules. They're about calls that return, and don't rule out a panic or a
-search that never ends.
+These are claims, and all but one are in site/src/rules. They're about calls that return, and don't rule
+out a panic or a search that never ends.
 
 **The walls**
 
@@ -159,6 +160,14 @@ search that never ends.
   there's none.
 - Old work is on wall 1 with its pipe, readings and pass, and has had help. Every other wall starts
   untouched, and the count of scrap is kept.
+
+**The example**
+
+- Every wall but wall 1 has one, which is of the wall numbered one less in the same job.
+- It has numbers just when that wall has had help or passed, and they're that wall's worked steps, word for
+  word. Its tape reading, and that the page asks for the right wall and shows those words, are only tested.
+- Opening or closing it saves nothing, so it can't cost any wall its unaided pass. The compiler checks that
+  claim, which is in panels/notebook.stet. That Undo and the bender stay as they were is only tested.
 
 **The pipe**
 
@@ -228,13 +237,14 @@ search that never ends.
   that a length that's blamed isn't the one asked for.
 - The words of the checks and the debrief, and the lengths and mark numbers in them.
 - That no length has a space where a line could end.
+- That the labels of a tape between the boxes keep clear of their names, on Offset's walls 1 and 12.
 - Reading and writing lengths, measuring the wall, and all that the page draws and saves.
 
 ## The code
 
 | In site/src | |
 |-|-|
-| rules/ | The bender, the pipe, its shape, the jobs' walls and worked answers, the fitting, the debrief and each wall's record, with no vars or views |
+| rules/ | The bender, the pipe, its shape, the jobs' walls and worked answers, the fitting, the debrief, each wall's record and the example, with no vars or views |
 | state/ | The open wall, the saved work, undo, and the bender's setup and handle |
 | scene/ | The camera and the SVG drawings |
 | panels/ | The three steps and their controls |

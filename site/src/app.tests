@@ -34,6 +34,7 @@ test "the keys on the help sheet work" {
   tab = open_tab("/")
   tab.press("?")
   expect tab.is_visible("Each job has 100 walls,") and tab.is_visible("To pass a wall unaided,")
+  expect tab.is_visible("If you get stuck, open the example,")
   tab.click("Got it")
   tab.press("b")
   mark(tab, "10")

@@ -43,6 +43,10 @@ pub view Help(on.close) {
       " pass it before you open its numbers or see a debrief, which every failed trial shows. Nothing takes that help back, but help after a pass costs nothing. The tape, the rules of thumb, Undo and a new stick aren't help. Work from before there were 100 walls is on wall 1, and counts as having had help."
     </p>
     <p>
+      <b>"If you get stuck, open the example,"</b>
+      " at Measure or at Mark & bend. It shows how the wall before was worked, so wall 1 has none. It isn't help, and your pipe, Undo and the bender stay as they are. While the wall before can still be passed unaided, the example gives only its tape reading."
+    </p>
+    <p>
       "A job gets its tick when any of its walls passes, and the tally counts the walls passed unaided."
     </p>
     <p>
