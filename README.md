@@ -144,28 +144,29 @@ each hook is turned round. Whatever length a failed pipe is cut to, the first of
 
 ## What's proved
 
-These are claims, and all but one are in site/src/rules. They're about calls that return, and don't rule
-out a panic or a search that never ends.
+Each of these has a claim, and all but one of those are in site/src/rules. They don't rule out a panic or a
+search that never ends. They also stop short of the page: that it shows their answers, and saves and reloads
+the right thing under the open wall, is only tested.
 
 **The walls**
 
 - Each wall's worked pipe is bent and cut by the bench's own rules, and passes on that wall. The compiler
   does that for all 800, and a claim fails unless all pass. That the words describe that pipe is only tested.
 - Saving a reading, a pipe, help or a pass on one wall leaves every other wall's work as it was.
-- A wall becomes passed unaided just when it passes with no help or pass saved before, and then stays so.
-  Once it has had help without a pass, nothing makes it passed unaided. That the page saves help whenever
-  it shows the numbers or a debrief, and saves each thing under the open wall, is only tested.
+- A wall becomes passed unaided just when its first pass is saved before any help, and then stays so. That
+  the page saves a pass just when a trial passes, and help whenever it shows that wall's numbers or a
+  debrief, is only tested.
 - A job has its tick just when one of its walls has passed.
 - "Fresh wall" picks the nearest other untouched wall of the job, going up and round, and finds none only if
   there's none.
-- Old work is on wall 1 with its pipe, readings and pass, and has had help. Every other wall starts
-  untouched, and the count of scrap is kept.
+- Work from when each job had one wall is on wall 1 with its pipe, readings and pass, and has had help.
+  Every other wall starts untouched, and the count of scrap is kept.
 
 **The example**
 
 - Every wall but wall 1 has one, which is of the wall numbered one less in the same job.
 - It has numbers just when that wall has had help or passed, and they're that wall's worked steps, word for
-  word. Its tape reading, and that the page asks for the right wall and shows those words, are only tested.
+  word. Its tape reading is only tested.
 - Opening or closing it saves nothing, so it can't cost any wall its unaided pass. The compiler checks that
   claim, which is in panels/notebook.stet. That Undo and the bender stay as they were is only tested.
 
@@ -173,8 +174,8 @@ out a panic or a search that never ends.
 
 - The portions add up exactly to the cut length, and none is negative. Each curve is as long as its
   bend, and each straight runs from one curve or end to the next.
-- The rounded figures add up too. Each is within a sixteenth of its own portion, and those up to any
-  point add up to the nearest sixteenth there.
+- The rounded figures add up too. Each is within a sixteenth of its own portion, and each running total is
+  right to the nearest sixteenth.
 - Every curve lies on the pipe, no two overlap, and no mark has two bends. Just where a lineup puts its
   curve is only tested.
 - Springback is as it's given above. Roll and lineup never change a bend's degrees, and every pull
@@ -186,26 +187,30 @@ out a panic or a search that never ends.
 
 **The trial fitting**
 
-- A pipe passes just when one of the ways of holding it reaches and is clear, and the whole degrees
-  that its bends kept add up to no more than the allowance. To reach is to have a gap of at most 1/2"
-  and a skew of at most 5°. Working out the shape, the gap, the skew and what's hit is only tested.
-- A trial's three checks are about your pipe, held as the trial holds it. They're all met just when the
-  pipe passes. A pipe that's shown to miss might reach if it were held another way, but would then hit
-  something.
+- A pipe passes just when it can be held so that it reaches and is clear, and the whole degrees that its
+  bends kept add up to no more than the allowance. That covers each end in each box, spun in quarter
+  degrees, and nothing between those steps. To reach is to end within 1/2" and 5° of the knockout. Working
+  out the pipe's shape, where it ends and what it hits is only tested.
+- A trial checks reach, clearance and the allowance on your own pipe, held as the trial holds it. All three
+  are ticked just when the pipe passes. Which one gets the cross when it fails is only tested.
+- If a pipe is within the allowance and is shown to miss or hit, none of those ways of holding it would both
+  reach and clear. That isn't proved of a pipe that's over the allowance.
 
 **The debrief**
 
-- A passing pipe gets no debrief. Every failed pipe gets one, on any wall whose worked answer passes.
-- The pipe that a debrief recommends fits within the allowance. That holds because each one is checked
-  by the fitting before it's offered. Choosing among the pipes that fit is only tested.
-- A bend that's blamed is one of yours that the recommended pipe doesn't have. A bend that's asked for
-  is one of the recommended pipe's that you don't have.
-- If the recommended pipe changes just one bend, that's the one blamed. Otherwise, a bend that's
-  blamed is the first that differs from it, and one that's called missing comes before any that has to
-  change. The length is blamed just when the bends are the same, and the recommended pipe's is asked for.
-- If your pipe has fewer bends than the recommended one, a bend isn't told to move back past its own
-  curve when a new bend is nearer to it. If yours has more, it isn't told to move when another bend
-  that has to change is nearer to that place.
+The debrief draws a passing pipe, and blames a difference between that and yours. Which pipe it draws is only
+tested, so it isn't proved that the blame falls on the mistake that you really made.
+
+- A passing pipe gets no debrief. Every failed pipe gets one, on all 800 walls.
+- The drawn pipe reaches, is clear and is within the allowance. That holds because each one is checked by the
+  fitting before it's offered.
+- A bend that's blamed is one of yours that the drawn pipe doesn't have. A bend that's asked for is one of the
+  drawn pipe's that you don't have.
+- If the drawn pipe changes just one bend, that's the one blamed. Otherwise, a bend that's blamed is the first
+  that differs, and one that's called missing comes before any that has to change.
+- The length is blamed just when the two pipes have the same bends, and the drawn pipe's length is asked for.
+- If you have too few bends, one isn't told to move back into a gap when the drawn pipe has a new bend nearer
+  to it. If you have too many, one isn't told to move to a place that another wrong bend is nearer to.
 - The slip that's named is the first of mark, lineup, roll and pull that really differs.
 - When a cut is said to save your pipe, the saw accepts that cut, and the pipe then passes. Each length
   is checked by the fitting before it's offered. Finding the lengths is only tested.
@@ -228,7 +233,7 @@ out a panic or a search that never ends.
 - Also on all 800: that they vary, fit the picture and match their job's description, that no pipe carries
   over from wall 1 or to the next wall, and that none has moved since it was released.
 - The chart, the count of unaided walls, each tab's open wall, and that Undo stays on its wall.
-- That the recommended pipe follows the rule above.
+- That the drawn pipe is chosen as "What the debrief names" says.
 - That it can be made at the bench, with rolls in steps of 5°.
 - That a new stick is offered just when your pipe can't be made into the drawn one and no cut saves it,
   and that the length that's given is the one that the rule picks. Both that and the line above are tried
