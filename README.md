@@ -192,7 +192,8 @@ the right thing under the open wall, is only tested.
   degrees, and nothing between those steps. To reach is to end within 1/2" and 5° of the knockout. Working
   out the pipe's shape, where it ends and what it hits is only tested.
 - A trial checks reach, clearance and the allowance on your own pipe, held as the trial holds it. All three
-  are ticked just when the pipe passes. Which one gets the cross when it fails is only tested.
+  are ticked just when the pipe passes. Which one gets the cross when it fails isn't proved, and is tested
+  only for the allowance.
 - If a pipe is within the allowance and is shown to miss or hit, none of those ways of holding it would both
   reach and clear. That isn't proved of a pipe that's over the allowance.
 
