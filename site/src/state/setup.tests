@@ -1,0 +1,57 @@
+import test_tabs { BrowserTab, css }
+import ../panels/steps { bend, cut, mark, open_bench, pull }
+
+with test_tabs
+
+// The symbol, the hook and the roll that the bender's controls show.
+fn setting(tab: BrowserTab) -> List<Text> {
+  tab.texts(css(`.segmented [aria-pressed="true"], .setting output`))
+}
+
+const at_rest: List<Text> = ["Arrow", "Red end", "0°"]
+
+test "an offset's numbers work on a second stick, after a bend that was rolled to 180°" {
+  set_time_limit(120s)
+  tab = open_bench("Offset")
+  bend(tab, "19", 31)
+  bend(tab, "31", 31, roll: 180)
+  cut(tab, "55 1/2")
+  tab.click("Trial fit")
+  found = tab.texts(css(".findings li"))
+  expect found[0].starts_with("Reaches both boxes")
+  expect found[1] == `Hits the heater about 24" from the red end.`
+  for name in ["Start a new stick", "Scrap it"] { tab.click(name) }
+  mark(tab, "9")
+  expect setting(tab) == at_rest
+  pull(tab, 31)
+  bend(tab, "21", 31, roll: 180)
+  cut(tab, "55 1/2")
+  tab.click("Trial fit")
+  expect tab.is_visible("It passes.")
+}
+
+test "a new stick turns the hook back to the red end, unless the scrap is cancelled" {
+  set_time_limit(120s)
+  tab = open_bench("Back-to-back")
+  mark(tab, "54 7/16")
+  for name in ["Star", "Far end"] { tab.click(name) }
+  pull(tab, 93)
+  for name in ["New stick", "Cancel"] { tab.click(name) }
+  expect setting(tab) == ["Star", "Far end", "0°"] and tab.is_visible("Take pipe out")
+  for name in ["New stick", "Scrap it"] { tab.click(name) }
+  mark(tab, "11 3/8")
+  expect setting(tab) == at_rest
+}
+
+test "the numbers give the first bend's symbol, hook and roll" {
+  tab = open_bench("Back-to-back")
+  tab.click("Show me the numbers")
+  expect tab.texts(css(".numbers li"))[0]
+    .ends_with(`= 11 3/8", and pull to 93° on the arrow, hook toward the red end, rolled to 0°.`)
+  for name in ["Offset", "Show me the numbers"] { tab.click(name) }
+  expect tab.texts(css(".numbers li")) == [
+    `The heater is 24" away, so finish the rise 3" sooner, at 21". The first mark is 2 × 6" before that, at 9".`,
+    "Arrow on each mark, hook toward the red end, and pull to 31°. Roll to 0° for the first, and to 180° for the second.",
+    `Cut to 54" + 6 × 1/4" = 55 1/2".`,
+  ]
+}
