@@ -1,6 +1,6 @@
 // Someone who has only the tape, a pencil and the words of a worked answer. Keep this from calling
 // the code in worked.stet, which it checks. Lengths are in sixteenths.
-import ./bender { Bend, Lineup }
+import ./bender { Bend, End, Lineup, Roll, Symbol }
 import ./fitting
 import ./inches
 import ./jobs { Job, Sheet }
@@ -29,89 +29,105 @@ fn Words.degrees_after(edit self, phrase: Str) -> Int {
 // The bends in the order that the words give them, and the cut.
 pub data Orders { bends: List<Bend>, cut: Int }
 
-const far_arrow = Lineup { hook: :far }
-const notch = Lineup { symbol: :notch }
-const far_star = Lineup { symbol: :star, hook: :far }
+// A bend's mark and pull, and which step of the numbers says to make it.
+data Order { step: Int, mark: Int, pull: Int }
 
-fn Words.first_90(edit self) -> Bend {
+fn Words.first_90(edit self) -> Order {
   @skip("Mark ")
-  Bend { mark: @length_after("= "), pull: @degrees_after("pull to ") }
+  Order { step: 0, mark: @length_after("= "), pull: @degrees_after("pull to ") }
 }
 
-fn Words.outer_bends(edit self) -> List<Bend> {
-  (roll, pull) = (@degrees_after("Roll to "), @degrees_after("pull to "))
-  near = @length_after("on the arrow: at ")
-  far = @length_after("with the hook toward the far end, and at ")
-  @skip("toward the red end")
-  [Bend { mark: near, lineup: far_arrow, roll, pull }, Bend { mark: far, roll, pull }]
+fn Words.outer_bends(edit self, step: Int) -> List<Order> {
+  pull = @degrees_after("pull to ")
+  [@length_after(": at "), @length_after(", and at ")].map(mark => Order { step, mark, pull })
 }
 
-fn Words.offset(edit self, pulled: Str, rolled: Str) -> List<Bend> {
+fn Words.offset(edit self, step: Int, pulled: Str) -> List<Order> {
   (second, first) = (@length_after("sooner, at "), @length_after("before that, at "))
   pull = @degrees_after(pulled)
-  [Bend { mark: first, pull }, Bend { mark: second, pull, roll: @degrees_after(rolled) }]
+  [first, second].map(mark => Order { step, mark, pull })
+}
+
+// The pull that ends an order such as "roll to 90°, 48°."
+fn Words.last_degrees(edit self) -> Int {
+  figure = @rest.cut_text("°.").0.cut_last(' ').1 else panic("there's no angle")
+  figure.to_int() else panic("{figure} isn't an angle")
+}
+
+fn Words.marks_and_pulls(edit self, job: Job) -> List<Order> {
+  match job {
+    :stub => [Order { step: 1, mark: @length_after("and mark "), pull: @degrees_after("Pull to ") }]
+    :offset => @offset(1, "pull to ")
+    :rolling_offset => @offset(2, "Pull each to ")
+    :back_to_back => {
+      first = @first_90()
+      from_back = @length_after(`+ 3/4" = `)
+      mark = @length_after("from the back of the 90, which is ")
+      expect mark == back_of(first) + from_back
+      [first, Order { step: 1, mark, pull: @last_degrees() }]
+    }
+    :saddle => {
+      center = Order { step: 0, mark: @length_after(`3/16" = `), pull: @degrees_after("Pull to ") }
+      [center] + @outer_bends(1)
+    }
+    :wide_saddle => {
+      (second, first) = (@length_after("short of it, at "), @length_after("before that, at "))
+      (third, fourth) = (@length_after(`2" to `), @length_after("more to "))
+      pull = @degrees_after("Pull each to ")
+      [first, second, third, fourth].map(mark => Order { step: 2, mark, pull })
+    }
+    :kick => {
+      first = @first_90()
+      (from_back, mark) = (@length_after(`- 1 1/4" = `), @length_after("which is "))
+      expect mark == back_of(first) + from_back
+      [first, Order { step: 1, mark, pull: @degrees_after("pull to ") }]
+    }
+    :home_run => {
+      (first, phrase) = (@first_90(), "from the back of the 90, at ")
+      center = Order { step: 1, mark: @length_after(phrase), pull: @last_degrees() }
+      outer = @outer_bends(2)
+      last = Order { step: 3, mark: @length_after(phrase), pull: @last_degrees() }
+      [first, center] + outer + [last]
+    }
+  }
+}
+
+// How the bender was left before a step.
+pub data Setting { lineup: Lineup = Lineup {}, roll: Roll = 0 }
+
+// A step gives one value for all of its bends, or one for each in turn.
+fn value_for<T: Copy>(values: [T], place: Int, count: Int) -> T? {
+  if values.size == count { values[place] } else if values is [only] { only } else { none }
+}
+
+// The bend at `place` among a step's `count`. What the step doesn't say stays as it was left.
+fn set_as_told(step: Str, order: Order, place: Int, count: Int, left: Setting) -> Bend {
+  others = if place == 0 { "for the second" } else { "for the first" }
+  clauses = step.lower_ascii().replace(".", ",").replace(":", ",").split(',').list()
+  told = clauses.filter(clause => not clause.contains(others)).join(" ")
+  symbols = told.words().list().filter_map(word => Symbol.from_name(word))
+  hooks = told.split_text("toward the ").list()[1..].filter_map(it => End.from_name(it.cut(' ').0))
+  angles =
+    told.cut_text("to keep").0.words().list().filter_map(it => it.strip_suffix("°")?.to_int())
+  Bend {
+    mark: order.mark,
+    lineup: Lineup {
+      symbol: value_for(symbols, place, count) else left.lineup.symbol,
+      hook: value_for(hooks, place, count) else left.lineup.hook,
+    },
+    roll: value_for(angles.filter(angle => angle != order.pull), place, count) else left.roll,
+    pull: order.pull,
+  }
 }
 
 // `working` is the steps of "Show me the numbers".
-pub fn read(job: Job, working: [Text]) -> Orders {
+pub fn read(job: Job, working: [Text], left: Setting = Setting {}) -> Orders {
   var words = Words { rest: inches.plain(working.join(" ")) }, bends = List<Bend>()
-  match job {
-    :stub => {
-      mark = words.length_after("and mark ")
-      bends.push(Bend { mark, pull: words.degrees_after("toward the red end. Pull to ") })
-    }
-    :offset => bends = words.offset("Arrow on each mark, and pull to ", "Roll to ")
-    :rolling_offset => bends = words.offset("Pull each to ", "on the arrow, and roll to ")
-    :back_to_back => {
-      bends.push(words.first_90())
-      from_back = words.length_after(`+ 3/4" = `)
-      mark = words.length_after("from the back of the 90, which is ")
-      expect mark == back_of(bends[0]) + from_back
-      pull = words.degrees_after("Star, hook toward the far end, ")
-      bends.push(Bend { mark, lineup: far_star, pull })
-    }
-    :saddle => {
-      mark = words.length_after(`3/16" = `)
-      bends.push(Bend { mark, lineup: notch, pull: words.degrees_after("Pull to ") })
-      words.skip("on the notch")
-      bends += words.outer_bends()
-    }
-    :wide_saddle => {
-      (second, first) =
-        (words.length_after("short of it, at "), words.length_after("before that, at "))
-      (third, fourth) = (words.length_after(`2" to `), words.length_after("more to "))
-      pull = words.degrees_after("Pull each to ")
-      for (mark, phrase) in [
-        (first, "rolled to "),
-        (second, ", "),
-        (third, ", "),
-        (fourth, "and "),
-      ] {
-        bends.push(Bend { mark, pull, roll: words.degrees_after(phrase) })
-      }
-    }
-    :kick => {
-      bends.push(words.first_90())
-      (from_back, mark) = (words.length_after(`- 1 1/4" = `), words.length_after("which is "))
-      expect mark == back_of(bends[0]) + from_back
-      (roll, pull) = (words.degrees_after("Roll to "), words.degrees_after("pull to "))
-      bends.push(Bend { mark, roll, pull })
-    }
-    :home_run => {
-      bends.push(words.first_90())
-      center = words.length_after("from the back of the 90, at ")
-      (roll, pull) = (words.degrees_after("Notch, roll to "), words.degrees_after(", "))
-      bends.push(Bend { mark: center, lineup: notch, roll, pull })
-      bends += words.outer_bends()
-      last = words.length_after("from the back of the 90, at ")
-      last_roll = words.degrees_after("Star, hook toward the far end, roll to ")
-      bends.push(Bend {
-        mark: last,
-        lineup: far_star,
-        roll: last_roll,
-        pull: words.degrees_after(", "),
-      })
-    }
+  orders = words.marks_and_pulls(job)
+  for i, order in orders {
+    place = orders[..i].count(other => other.step == order.step)
+    count = orders.count(other => other.step == order.step)
+    bends.push(set_as_told(working[order.step], order, place, count, left))
   }
 
   words.skip("Cut to ")
@@ -119,7 +135,8 @@ pub fn read(job: Job, working: [Text]) -> Orders {
 }
 
 // Where the bench's pencil measures from, when it's told to start at the back of this bend.
-fn back_of(bend: Bend) -> Int {
+fn back_of(order: Order) -> Int {
+  bend = Bend { mark: order.mark, pull: order.pull }
   origins = tape.origins(Pipe.with_bends([bend]) else panic("the 90 can't be bent"))
   (origins.first_where(it => it.name == "back of bend 1") else panic("it has no back")).at
 }
@@ -143,6 +160,16 @@ test "on every wall, a pipe that's made from the words of the worked answer pass
   expect made.bends == sheet.example.bends and made.length == sheet.example.length
   expect trial.run(sheet, made).passes()
   expect model.judge(sheet.wall, made, model.strict) == :passes
+}
+
+test "on every wall, the words make the same pipe however the bender was left before each step" {
+  job = each(Job.all)
+  lineup = Lineup { symbol: each(Symbol.all), hook: each(End.all) }
+  left = Setting { lineup, roll: each(0, 180, 275) }
+  for sheet in jobs.sheets_of(job) {
+    expect read(job, sheet.working, left: left).bends.sorted_by(it => it.mark)
+      == sheet.example.bends
+  }
 }
 
 test "on every wall, a first pull that's 7° too far passes or has a bend named" {

@@ -55,3 +55,26 @@ test "the numbers give the first bend's symbol, hook and roll" {
     `Cut to 54" + 6 × 1/4" = 55 1/2".`,
   ]
 }
+
+test "every way to a new stick sets the bender back, whether or not the last mark was bent" {
+  set_time_limit(120s)
+  tab = open_bench()
+  (first_mark, way) = each(
+    ("7 3/8", ["New stick", "Scrap it"]),
+    ("7 3/8", ["Trial fit", "New stick, with the good bends", "Scrap it"]),
+    ("12 3/8", ["Trial fit", "Start a new stick", "Scrap it"]),
+    ("7 3/8", ["Fresh wall", "Mark & bend"]),
+    ("7 3/8", ["Offset", "Mark & bend"]),
+  )
+  bend(tab, first_mark, 93)
+  mark(tab, "30")
+  for name in ["Notch", "Far end"] { tab.click(name) }
+  tab.type("Roll", "275")
+  if each(false, true) { pull(tab, 20) }
+  cut(tab, "44")
+  expect setting(tab) == ["Notch", "Far end", "275°"]
+  for name in way { tab.click(name) }
+  expect setting(tab) == at_rest
+  mark(tab, "60")
+  expect setting(tab) == at_rest
+}
