@@ -34,7 +34,8 @@ Drag any picture to look round it. Press `?` for help and the keys.
 - The straight and curved portions always add up to the cut length.
 - Any shape passes that reaches both boxes, clears the obstacles and stays within the job's allowance.
 - Bends are totaled in whole degrees, whatever their direction.
-- On every wall, a pipe made exactly as its worked answer reads can be bent at the bench, and passes.
+- On every wall, doing just what the numbers say to a straight stick makes a pipe that passes, however the
+  bender was left.
 - Nothing that's done on one wall changes the pipe, readings or record of another.
 - A wall never counts as passed unaided if its numbers or a debrief were shown first.
 - An example's numbers read word for word as that wall's own "Show me the numbers" does.
@@ -48,6 +49,8 @@ Where the brief is silent, the page does this:
 - A box with its knockout in the side has its name above it, or below while the tape rises from it.
 - A curve starts at the arrow and grows away from the hook. The notch is at the middle of a 45, and the
   star is one take-up short of the end of a 90. A roll is clockwise, as seen from the red end.
+- A new stick starts on the arrow, with the hook to the red end, rolled to 0°, even if its good bends are made
+  again. Undo and a cancelled scrap leave the bender as it is, and each tab has a bender of its own.
 - Springback is 1° on a pull of up to 35°, 2° up to 70°, and 3° past that. That's a teaching model,
   and wasn't measured. It's the angle that's kept that counts toward the allowance.
 - A pipe *reaches* if, with one end in a box, the other is within 1/2" and 5° of the second knockout.
@@ -66,8 +69,8 @@ Where the brief is silent, the page does this:
 - No two walls of a job have the same worked pipe. Wall 1's passes on no other wall, and no wall's passes
   on the next.
 - "Show me the numbers" works the rules of thumb through from the open wall's tape readings, with the
-  same angles, lineups, rolls and room to spare on every wall. Each figure is rounded to the nearest
-  sixteenth, halves up, before it's used again.
+  same angles, lineups, rolls and room to spare on every wall. It gives every bend's symbol, hook and roll.
+  Each figure is rounded to the nearest sixteenth, halves up, before it's used again.
 
 ### Choosing a wall
 
@@ -229,8 +232,10 @@ tested, so it isn't proved that the blame falls on the mistake that you really m
   code with it. On drawn pipes, the two have to agree on the shape and the gap to 0.002", and on
   clearing and passing unless a pipe is within 0.003" or 0.003° of a limit. The fitting can miss a graze
   that's under 1/128" deep.
-- On all 800 walls: that a pipe made from the words of the worked answer passes, and that the tape and a
-  pencil give its marks and cut. rules/apprentice.tests does both, and shares no sums with the page.
+- On all 800 walls: that a pipe made from the words of the worked answer passes, however the bender was left,
+  and that the tape and a pencil give its marks and cut. rules/apprentice.tests does both, and shares no sums
+  with the page.
+- That every way to a new stick sets the bender back.
 - Also on all 800: that they vary, fit the picture and match their job's description, that no pipe carries
   over from wall 1 or to the next wall, and that none has moved since it was released.
 - The chart, the count of unaided walls, each tab's open wall, and that Undo stays on its wall.

@@ -264,7 +264,7 @@ test "wall 37 is the same in another browser, and passing it gives the job its t
   tab.click("Show me the numbers")
   expect numbers(tab) == [
     `The stub is 18 3/8" + 3/8". Take off 5", and mark 13 3/4".`,
-    "Arrow on the mark, hook toward the red end. Pull to 93° to keep 90°.",
+    "Arrow on the mark, hook toward the red end, rolled to 0°. Pull to 93° to keep 90°.",
     `Cut to 18 3/8" + 32 1/2" - 2" = 48 7/8".`,
   ]
   make_stub(tab, "13 3/4", 93, "48 7/8")
@@ -357,7 +357,7 @@ test "the wall before is an example, and reading it leaves the open wall to pass
   expect example_reading(tab) == [`12" down, 36" across`]
   expect example_numbers(tab) == [
     `The stub is 12" + 3/8". Take off 5", and mark 7 3/8".`,
-    "Arrow on the mark, hook toward the red end. Pull to 93° to keep 90°.",
+    "Arrow on the mark, hook toward the red end, rolled to 0°. Pull to 93° to keep 90°.",
     `Cut to 12" + 36" - 2" = 46".`,
   ]
   expect own_numbers(tab) == [] and tab.count(css(".measurements dd")) == 0

@@ -2,6 +2,8 @@
 //
 // Every figure here is in inches, and is a whole number of sixteenths, which an F64 holds exactly.
 // A product or a root is rounded before it's used, so someone with a pencil gets the same numbers.
+//
+// The bender may have been left any way, so each bend is given its symbol, its hook and its roll.
 import ./bender { Bend, Lineup, Roll }
 import ./inches { to_sixteenths }
 import ./pipe { Pipe }
@@ -15,7 +17,7 @@ pub fn stub(down: F64, across: F64) -> Answer {
   Answer {
     working: [
       "The stub is {show(down)} + 3/8\". Take off 5\", and mark {show(first.mark)}.",
-      "Arrow on the mark, hook toward the red end. Pull to 93° to keep 90°.",
+      "Arrow on the mark, hook toward the red end, rolled to 0°. Pull to 93° to keep 90°.",
       "Cut to {show(down)} + {show(across)} - 2\" = {show(cut)}.",
     ],
     example: example([bend(first.mark, 90)], cut),
@@ -29,7 +31,7 @@ pub fn offset(rise: F64, across: F64, to_heater: F64) -> Answer {
   Answer {
     working: [
       "The heater is {show(to_heater)} away, so finish the rise 3\" sooner, at {show(second)}. The first mark is 2 × {show(rise)} before that, at {show(first)}.",
-      "Arrow on each mark, and pull to 31°. Roll to 180° for the second.",
+      "Arrow on each mark, hook toward the red end, and pull to 31°. Roll to 0° for the first, and to 180° for the second.",
       "Cut to {show(across)} + {count(rise)} × 1/4\" = {show(cut)}.",
     ],
     example: example([bend(first, 30), bend(second, 30, roll: 180)], cut),
@@ -45,8 +47,8 @@ pub fn back_to_back(up: F64, across: F64, up_to_window: F64) -> Answer {
   cut = height + across + last_leg - 2.0 * gain
   Answer {
     working: [
-      "The window is {show(up_to_window)} up, so cross 3\" higher, at {show(height)}. Mark {first.sum}, and pull to 93° on the arrow.",
-      "Mark {show(across)} + 3/4\" = {show(width)} from the back of the 90, which is {show(second)} from the red end. Star, hook toward the far end, 93°.",
+      "The window is {show(up_to_window)} up, so cross 3\" higher, at {show(height)}. Mark {first.sum}, and pull to 93° on the arrow, hook toward the red end, rolled to 0°.",
+      "Mark {show(across)} + 3/4\" = {show(width)} from the back of the 90, which is {show(second)} from the red end. Star, hook toward the far end, roll to 0°, 93°.",
       "The last leg is {show(height)} - {show(up)} = {show(last_leg)}. Cut to {show(height)} + {show(across)} + {show(last_leg)} - 2 × 2\" = {show(cut)}.",
     ],
     example: example([bend(first.mark, 90), bend(second, 90, lineup: on_star)], cut),
@@ -59,7 +61,7 @@ pub fn saddle(across: F64, to_drain: F64, out: F64) -> Answer {
   cut = across + hop.shrink
   Answer {
     working: [
-      "Rise {hop.sum}. The center is {show(to_drain)} + {count(hop.rise)} × 3/16\" = {show(center)}. Pull to 48° on the notch.",
+      "Rise {hop.sum}. The center is {show(to_drain)} + {count(hop.rise)} × 3/16\" = {show(center)}. Pull to 48° on the notch, hook toward the red end, rolled to 0°.",
       "Mark 2 1/2 × {show(hop.rise)} = {show(hop.spread)} to each side. Roll to 180° and pull to 24° on the arrow: {hop.outer_marks(center)}.",
       "Cut to {show(across)} + {count(hop.rise)} × 3/8\" = {show(cut)}.",
     ],
@@ -79,7 +81,7 @@ pub fn wide_saddle(across: F64, to_duct: F64, width: F64, out: F64) -> Answer {
     working: [
       "The duct is {show(to_duct)} away and stands {show(out)} out, so rise 1\" more, which is {show(rise)}. Mark 2\" short of it, at {show(second)}, and 2 × {show(rise)} = {show(slope)} before that, at {show(first)}.",
       "Cross {show(width)} + 2 × 2\" to {show(third)}, and go {show(slope)} more to {show(fourth)}.",
-      "Pull each to 31° on the arrow, rolled to 0°, 180°, 180° and 0°.",
+      "Pull each to 31° on the arrow, hook toward the red end, rolled to 0°, 180°, 180° and 0°.",
       "Each offset shrinks {count(rise)} × 1/4\" = {show(shrink)}. Cut to {show(across)} + 2 × {show(shrink)} = {show(cut)}.",
     ],
     example: example(
@@ -96,8 +98,8 @@ pub fn kick(down: F64, across: F64, out: F64) -> Answer {
   cut = down + across - gain + rounded(out / 4.0)
   Answer {
     working: [
-      "Mark {first.sum}, and pull to 93° on the arrow.",
-      "From the back of the 90, mark 3/8\" + 2 × {show(out)} - 1 1/4\" = {show(from_back)}, which is {show(second)} from the red end. Roll to 90° and pull to 31°.",
+      "Mark {first.sum}, and pull to 93° on the arrow, hook toward the red end, rolled to 0°.",
+      "From the back of the 90, mark 3/8\" + 2 × {show(out)} - 1 1/4\" = {show(from_back)}, which is {show(second)} from the red end. Roll to 90° and pull to 31° on the arrow, hook toward the red end.",
       "Cut to {show(down)} + {show(across)} - 2\" + {count(out)} × 1/4\" = {show(cut)}.",
     ],
     example: example([bend(first.mark, 90), bend(second, 30, roll: 90)], cut),
@@ -114,7 +116,7 @@ pub fn rolling_offset(up: F64, across: F64, out: F64, to_column: F64) -> Answer 
     working: [
       "{show(up)} up and {show(out)} out make a true rise of {show(rise)}.",
       "The column is {show(to_column)} away, so finish the rise 7\" sooner, at {show(second)}. The first mark is 1.4 × {show(rise)} = {show(slope)} before that, at {show(first)}.",
-      "Pull each to 47° on the arrow, and roll to 180° for the second.",
+      "Pull each to 47° on the arrow, hook toward the red end. Roll to 0° for the first, and to 180° for the second.",
       "Cut to {show(across)} + {count(rise)} × 3/8\" = {show(cut)}.",
     ],
     example: example([bend(first, 45), bend(second, 45, roll: 180)], cut),
@@ -130,8 +132,8 @@ pub fn home_run(down: F64, across: F64, down_to_panel: F64, to_drain: F64, out: 
   cut = drop + across + last_leg - 2.0 * gain + hop.shrink
   Answer {
     working: [
-      "The panel's bottom is {show(down_to_panel)} down, so drop 4\" more, to {show(drop)}. Mark {first.sum}, and pull to 93° on the arrow.",
-      "Rise {hop.sum}. The saddle's center is 3/8\" + {show(to_drain)} + {count(hop.rise)} × 3/16\" from the back of the 90, at {show(center)}. Notch, roll to 90°, 48°.",
+      "The panel's bottom is {show(down_to_panel)} down, so drop 4\" more, to {show(drop)}. Mark {first.sum}, and pull to 93° on the arrow, hook toward the red end, rolled to 0°.",
+      "Rise {hop.sum}. The saddle's center is 3/8\" + {show(to_drain)} + {count(hop.rise)} × 3/16\" from the back of the 90, at {show(center)}. Notch, hook toward the red end, roll to 90°, 48°.",
       "Mark 2 1/2 × {show(hop.rise)} = {show(hop.spread)} to each side. Roll to 270° and pull to 24° on the arrow: {hop.outer_marks(center)}.",
       "The saddle shrinks {count(hop.rise)} × 3/8\" = {show(hop.shrink)}. Mark {show(across)} + 3/4\" + {show(hop.shrink)} from the back of the 90, at {show(last)}. Star, hook toward the far end, roll to 0°, 93°.",
       "The last leg is {show(drop)} - {show(down)} = {show(last_leg)}. Cut to {show(drop)} + {show(across)} + {show(last_leg)} - 2 × 2\" + {show(hop.shrink)} = {show(cut)}.",

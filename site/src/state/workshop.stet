@@ -9,6 +9,7 @@ import ../rules/jobs { Job }
 import ../rules/progress { Entry, Progress, WallId }
 import ../rules/logbook { Logbook }
 import ../rules/tape { Span }
+import ./setup
 
 var history = undo.History<Pipe>.new()
 
@@ -99,6 +100,7 @@ pub fn scrap(keeping: Int = 0) -> ignorable Bool {
   @history.clear()
   @saved.change(it => it.count_scrap())
   enter(:pipe(fresh))
+  setup.reset()
   true
 }
 
