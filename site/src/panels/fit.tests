@@ -1,4 +1,11 @@
-import test_tabs { BrowserTab, css }
+import json
+import test_tabs { BrowserTab, css, open_blank_tab }
+import ../rules/bender { Bend, Lineup }
+import ../rules/dice { WallNumber }
+import ../rules/helpers
+import ../rules/jobs { Job }
+import ../rules/logbook { Logbook }
+import ../rules/progress { Progress }
 import ./steps { bend, coordinates, cut, open_bench }
 
 with test_tabs
@@ -83,4 +90,64 @@ test "no line can end inside the lengths of a miss, and they fit on a small phon
   tab.click("Trial fit")
   expect tab.screen().contains("73\u{a0}15/16\" too long, 1\u{a0}13/16\" too high.")
   expect not tab.overflows_horizontally(css("html"))
+}
+
+// A trial of these bends, on a wall that has had no other work.
+fn try_on(job: Job, bends: [Bend], length: Str, number: WallNumber = 1) -> BrowserTab {
+  var saved = Progress(Logbook {})
+  saved.enter(WallId { job, number }, :pipe(helpers.piece(bends, cut: length)))
+  tab = open_blank_tab()
+  tab.store(:local, "walls", json.encode(saved))
+  tab.visit("/")
+  for name in [job.title, "Chart of walls", "Wall {number}, begun", "Trial fit"] { tab.click(name) }
+  tab
+}
+
+// The reach is ticked, and the only cross is for this hit, which the picture shows too.
+fn expect_only_hit(tab: BrowserTab, obstacle: Str, distances: [Int]) {
+  expect tab.texts(css(".findings .met"))[0].starts_with("Reaches both boxes")
+  [crossed] = tab.texts(css(".findings li:not(.met)")) else panic("there should be one cross")
+  expect distances.any(it => crossed == "Hits the {obstacle} about {it}\" from the red end.")
+  expect tab.texts(css(".trouble")) == ["Hits the {obstacle}"] and tab.count(css(".miss")) == 0
+  expect tab.count(css(".tube.scraped")) > 0 and tab.is_visible("It doesn't pass yet.")
+}
+
+test "a home run whose saddle is 3 inches late reaches both boxes, and hits the drain" {
+  set_time_limit(120s)
+  var bends = Job.home_run.sheet(1).example.bends
+  for i, at in ["36 1/8", "43 5/8", "51 1/8"] { bends[i + 1].mark = helpers.length(at) }
+  expect_only_hit(try_on(:home_run, bends, "77 1/8"), "drain", [38, 39])
+}
+
+test "a home run whose saddle faces the wall reaches both boxes, and hits the wall" {
+  set_time_limit(120s)
+  example = Job.home_run.sheet(2).example
+  bends = example.bends.map(it => Bend { ..it, roll: (360 - it.roll) % 360 })
+  expect_only_hit(try_on(:home_run, bends, show(example.length), number: 2), "wall", [31, 32, 33])
+}
+
+test "a back-to-back that's too low hits the window, and the drawn pipe is said to be turned round" {
+  set_time_limit(120s)
+  on_star = Lineup { symbol: :star, hook: :far }
+  bends = [helpers.bend("8 3/8", 93), helpers.bend("51 7/16", 93, lineup: on_star)]
+  tab = try_on(:back_to_back, bends, "58")
+  expect_only_hit(tab, "window", [17])
+  expect tab.texts(css(".debrief p")) == [
+    "The bends are good, but the length isn't.",
+    `Cut to 66 1/8", which is 8 1/8" longer than this piece.`,
+    "The pipe that would pass is turned round, with its red end at the other box from yours.",
+  ]
+  expect tab.is_visible(`A pipe that would pass, cut to 66 1/8"`)
+  expect tab.texts(css("tbody tr > :first-child")) == [`1 at 8 3/8"`, `2 at 51 7/16"`]
+}
+
+test "an offset that's too short to reach is held as it was meant to go" {
+  set_time_limit(120s)
+  tab = try_on(:offset, Job.offset.sheet(1).example.bends, "53")
+  expect tab.texts(css(".findings li"))[..2]
+    == [`Misses the thermostat box: 2 1/2" short.`, "Clears every obstacle."]
+  expect tab.texts(css(".debrief p")) == [
+    "The bends are good, but the length isn't.",
+    `Cut to 55 1/2", which is 2 1/2" longer than this piece.`,
+  ]
 }
