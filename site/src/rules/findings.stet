@@ -11,6 +11,8 @@ pub data Finding { is_met: Bool, text: Text }
 pub fn of(trial: Trial, wall: Wall, pipe: Pipe) -> List<Finding> {
   // The ticks never disagree with the verdict above them.
   claim result.size == 3 and result.all(finding => finding.is_met) == trial.passes()
+  claim result[0].is_met == trial.arrival.reaches()
+  claim result[1].is_met == trial.collisions.is_empty()
 
   [
     Finding { is_met: trial.arrival.reaches(), text: reach(trial, wall) },

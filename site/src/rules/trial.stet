@@ -35,6 +35,11 @@ pub fn run(sheet: Sheet, pipe: Pipe) -> Trial {
   claim result.collisions.is_empty() == fitting.is_clear(sheet.wall, Shape(pipe), result.seating)
   claim result.is_within_allowance == (pipe.total_degrees() <= sheet.wall.allowance)
 
+  // Nobody is told of a miss if any way of holding the pipe reaches both boxes.
+  claim every seating: Seating {
+    if fitting.arrival(sheet.wall, Shape(pipe), seating).reaches() { result.arrival.reaches() }
+  }
+
   // Nobody is blamed for a good pipe, or told to make one that wouldn't pass.
   claim if result.debrief is some(found) {
     not result.passes() and found.repair.works_on(sheet.wall)

@@ -241,6 +241,66 @@ test "a trial lists just the obstacles that the model hits" (
   }
 }
 
+// A worked answer that may well still reach, but by another route. Its inner bends may be slid
+// along or face the other way, and its first leg may be longer or shorter.
+fn rerouted(edit rng: Rng, job: Job, number: WallNumber) -> Pipe {
+  var bends = worked_answer(job, Side.all[rng.below(2)], 0, number: number)
+  (slide, stretch) = (rng.between(-80, 80), if rng.chance(0.5) { rng.between(-48, 48) } else { 0 })
+  is_mirrored = rng.chance(0.3)
+  for edit made in bends {
+    made.mark = max(made.mark + if made.pull == 93 { stretch } else { stretch + slide }, 48)
+    if is_mirrored { made.roll = (360 - made.roll) % 360 }
+  }
+
+  var pipe = Pipe.with_bends(bends) else Pipe()
+  pipe.cut(job.sheet(number).example.length + 2 * stretch) catch _ {}
+  pipe
+}
+
+// Each way that the model finds for a pipe to reach with a little to spare.
+fn ways_to_reach(job_wall: Wall, made: Pipe) -> List<Seating> {
+  bender.End.all.flat_map(end => {
+    line = model.walk(made, end)
+    seatings = Side.all.flat_map(side => fitting.spins(end, side))
+    seatings.filter(seating => model.reaches(job_wall, line, seating, model.strict))
+  })
+}
+
+fn expect_held_fairly(sheet: Sheet, made: Pipe) {
+  (tried, ways) = (run(sheet, made), ways_to_reach(sheet.wall, made))
+  found = tried.debrief else return
+  drawn = found.repair
+  is_told = advice.of(found, made).details.any(detail => detail.contains("turned round"))
+  if not tried.arrival.reaches() {
+    expect ways.size == 0 and tried.seating == drawn.seating and not is_told
+    return
+  }
+
+  red_end = fitting.placement(sheet.wall, Shape(made), tried.seating).at
+  drawn_red_end = fitting.placement(sheet.wall, Shape(drawn.pipe), drawn.seating).at
+  expect is_told == ((red_end - drawn_red_end).length() > 2.0)
+  if tried.collisions.is_empty() { return }
+  if model.reaches(sheet.wall, model.walk(made, drawn.seating.end), drawn.seating, model.strict) {
+    expect tried.seating == drawn.seating
+  }
+
+  if tried.seating != drawn.seating and tried.collisions.any(hit => hit.kind is :wall | :floor) {
+    (bare, lines) =
+      (Wall { ..sheet.wall, fixtures: [] }, bender.End.all.map(end => model.walk(made, end)))
+    expect not ways.any(way => model.is_clear(bare, lines[Int(way.end)], way, model.strict))
+  }
+}
+
+test "a failed pipe is held so that it reaches if it can, and the debrief says which way round" (
+  job: Job,
+  number: WallNumber,
+  seed: u64,
+) {
+  set_time_limit(120s)
+  var rng = random.new(seed)
+  expect_held_fairly(job.sheet(number), rerouted(edit rng, job, number))
+}
+
 // Every length that the saw accepts and the fitting passes, from the shortest. However a pipe is
 // held, it can't reach if its ends are over an inch too near or too far apart for the knockouts.
 fn saving_cuts(job_wall: Wall, made: Pipe) -> List<Int> {
