@@ -34,6 +34,7 @@ Drag any picture to look round it. Press `?` for help and the keys.
 - The straight and curved portions always add up to the cut length.
 - Any shape passes that reaches both boxes, clears the obstacles and stays within the job's allowance.
 - Bends are totaled in whole degrees, whatever their direction.
+- You're told that a pipe misses a box only if no way of holding it reaches both.
 - On every wall, doing just what the numbers say to a straight stick makes a pipe that passes, however the
   bender was left.
 - Nothing that's done on one wall changes the pipe, readings or record of another.
@@ -103,6 +104,13 @@ Where the brief is silent, the page does this:
 - While wall N can still be passed unaided, its numbers are left out, and the example says why. They're given
   once it has had help or passed.
 - It starts closed whenever a wall or a step is opened. It isn't help, and it changes nothing on any wall.
+
+### How a trial holds the pipe
+
+- A pipe that can reach and clear at once is shown so. Any other is held as the debrief's pipe is, unless it
+  would then miss, and another way of holding it reaches both boxes.
+- In that case it's shown reaching, with what it hits. A way that's clear of the wall and floor comes first.
+- If the debrief's pipe has its red end at the other box from yours, the debrief says that it's turned round.
 
 ### What the debrief names
 
@@ -195,8 +203,10 @@ the right thing under the open wall, is only tested.
   degrees, and nothing between those steps. To reach is to end within 1/2" and 5° of the knockout. Working
   out the pipe's shape, where it ends and what it hits is only tested.
 - A trial checks reach, clearance and the allowance on your own pipe, held as the trial holds it. All three
-  are ticked just when the pipe passes. Which one gets the cross when it fails isn't proved, and is tested
-  only for the allowance.
+  are ticked just when the pipe passes.
+- The reach is ticked whenever any of those ways of holding the pipe reaches both boxes, and the clearance just
+  when the pipe is clear as it's held. The words beside the ticks, the allowance's own cross, and which of the
+  ways that reach is shown, are only tested.
 - If a pipe is within the allowance and is shown to miss or hit, none of those ways of holding it would both
   reach and clear. That isn't proved of a pipe that's over the allowance.
 
@@ -246,7 +256,8 @@ tested, so it isn't proved that the blame falls on the mistake that you really m
   on pipes near to and far from a worked answer, cut to any length.
 - That a pull that's blamed kept another angle than the one asked for (35° and 36° keep the same), and
   that a length that's blamed isn't the one asked for.
-- The words of the checks and the debrief, and the lengths and mark numbers in them.
+- The words of the checks and the debrief, the lengths and mark numbers in them, and when the drawn pipe is
+  said to be turned round.
 - That no length has a space where a line could end.
 - That the labels of a tape between the boxes keep clear of their names, on Offset's walls 1 and 12.
 - Reading and writing lengths, measuring the wall, and all that the page draws and saves.

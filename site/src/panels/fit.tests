@@ -137,7 +137,7 @@ test "a back-to-back that's too low hits the window, and the drawn pipe is said 
     `Cut to 66 1/8", which is 8 1/8" longer than this piece.`,
     "The pipe that would pass is turned round, with its red end at the other box from yours.",
   ]
-  expect tab.is_visible(`A pipe that would pass, cut to 66 1/8"`)
+  expect tab.texts(css(".laid-flat h3")) == [`A pipe that would pass, cut to 66 1/8"`]
   expect tab.texts(css("tbody tr > :first-child")) == [`1 at 8 3/8"`, `2 at 51 7/16"`]
 }
 

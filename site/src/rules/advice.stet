@@ -35,6 +35,12 @@ pub fn of(found: Debrief, made: Pipe) -> Advice {
     advice.details.push(order_to_cut(made, repaired.length))
   }
 
+  if found.is_turned_round {
+    advice.details.push(
+      "The pipe that would pass is turned round, with its red end at the other box from yours."
+    )
+  }
+
   advice
 }
 

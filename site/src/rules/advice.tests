@@ -8,10 +8,8 @@ fn said(bends: [Bend], cut: Str = "55 1/2") -> List<Text> {
   made = piece(bends, cut: cut)
   drawn = piece([bend("9", 31), bend("21", 31, roll: 180)], cut: "55 1/2")
   repaired = Repair { pipe: drawn, seating: Seating { end: :red, side: :left, spin: 0 } }
-  advice = of(
-    Debrief { fault: debrief.first_fault(made, drawn), repair: repaired, remedy: :new_stick },
-    made,
-  )
+  fault = debrief.first_fault(made, drawn)
+  advice = of(Debrief { fault, repair: repaired, remedy: :new_stick, is_turned_round: false }, made)
   ([advice.headline] + advice.details).map(inches.plain)
 }
 

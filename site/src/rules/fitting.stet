@@ -18,6 +18,14 @@ pub type Spin = Int where 0 <= it < spin_count
 // One way to hold a pipe to the wall: with an end in one box, and spun in its connector.
 pub data Seating { end: End, side: Side, spin: Spin }
 
+// Which box the red end goes to.
+pub fn Seating.red_side(self) -> Side {
+  match (@end, @side) {
+    (:red, :left) | (:far, :right) => :left
+    (:red, :right) | (:far, :left) => :right
+  }
+}
+
 // What carries a shape's points onto the wall.
 pub fn placement(wall: Wall, bent: Shape, seating: Seating) -> Pose {
   spin = shape.turned(shape.x_axis, F64(seating.spin) / F64(spins_per_degree))
@@ -89,12 +97,21 @@ fn all_seatings() -> List<Seating> {
   spins(:red, :left) + spins(:red, :right) + spins(:far, :left) + spins(:far, :right)
 }
 
-// How untidy a seating looks. This only chooses among those that fit.
+// How untidy a seating looks. This only chooses among those that reach.
 pub fn untidiness(wall: Wall, bent: Shape, seating: Seating) -> F64 {
   quarter_turn = spin_count / 4
   tilt = min(seating.spin % quarter_turn, quarter_turn - seating.spin % quarter_turn)
   swaps = Int(seating.end) * 2 + Int(seating.side)
   arrival(wall, bent, seating).gap.length() + F64(tilt) * 0.002 + F64(swaps) * 0.1
+}
+
+// Every way that the shape reaches both boxes, from the tidiest.
+pub fn ways_to_reach(wall: Wall, bent: Shape) -> List<Seating> {
+  claim every seating: Seating { result.has(seating) == arrival(wall, bent, seating).reaches() }
+
+  var reaching = all_seatings().filter(seating => arrival(wall, bent, seating).reaches())
+  reaching.sort_by(seating => untidiness(wall, bent, seating))
+  reaching
 }
 
 // The tidiest way that the shape reaches both boxes and clears the obstacles, if there is one.
@@ -104,9 +121,7 @@ pub fn find_seating(wall: Wall, bent: Shape) -> Seating? {
     every seating: Seating { not fits(wall, bent, seating) }
   }
 
-  var reaching = all_seatings().filter(seating => arrival(wall, bent, seating).reaches())
-  reaching.sort_by(seating => untidiness(wall, bent, seating))
-  reaching.first_where(seating => is_clear(wall, bent, seating))
+  ways_to_reach(wall, bent).first_where(seating => is_clear(wall, bent, seating))
 }
 
 pub fn passes(wall: Wall, pipe: Pipe) -> Bool {

@@ -11,7 +11,8 @@ import ./wall { Kind, Wall }
 // `distance` is in inches from the red end.
 pub data Collision { kind: Kind, distance: F64 }
 
-pub data Debrief { fault: Fault, repair: Repair, remedy: Remedy }
+// A repair is turned round if its red end is at the other box from the pipe's.
+pub data Debrief { fault: Fault, repair: Repair, remedy: Remedy, is_turned_round: Bool }
 
 pub data Trial {
   seating: Seating,
@@ -64,8 +65,8 @@ pub fn run(sheet: Sheet, pipe: Pipe) -> Trial {
     repair.nearest(sheet, pipe)
   }
 
-  // A pipe that doesn't fit is held as its repair would be, which is how it was meant to go.
-  seating = fitted else repaired?.seating else Seating { end: :red, side: :left, spin: 0 }
+  meant = repaired?.seating else Seating { end: :red, side: :left, spin: 0 }
+  seating = fitted else hold(sheet.wall, bent, meant)
   Trial {
     seating,
     arrival: fitting.arrival(sheet.wall, bent, seating),
@@ -75,8 +76,24 @@ pub fn run(sheet: Sheet, pipe: Pipe) -> Trial {
       fault: debrief.first_fault(pipe, it.pipe),
       repair: it,
       remedy: remedy.of(sheet.wall, pipe, it.pipe),
+      is_turned_round: it.seating.red_side() != seating.red_side(),
     }),
   }
+}
+
+// A pipe that doesn't fit is held as its repair would be, which is how it was meant to go, unless
+// it would then miss a box that it can reach.
+fn hold(wall: Wall, bent: Shape, meant: Seating) -> Seating {
+  claim every seating: Seating {
+    if fitting.arrival(wall, bent, seating).reaches() {
+      fitting.arrival(wall, bent, result).reaches()
+    }
+  }
+
+  if fitting.arrival(wall, bent, meant).reaches() { return meant }
+  ways = fitting.ways_to_reach(wall, bent)
+  bare = Wall { ..wall, fixtures: [] }
+  ways.first_where(way => fitting.is_clear(bare, bent, way)) else ways.first() else meant
 }
 
 fn collisions(wall: Wall, bent: Shape, seating: Seating) -> List<Collision> {

@@ -258,7 +258,7 @@ fn rerouted(edit rng: Rng, job: Job, number: WallNumber) -> Pipe {
 }
 
 // Each way that the model finds for a pipe to reach with a little to spare.
-fn ways_to_reach(job_wall: Wall, made: Pipe) -> List<Seating> {
+fn modelled_ways(job_wall: Wall, made: Pipe) -> List<Seating> {
   bender.End.all.flat_map(end => {
     line = model.walk(made, end)
     seatings = Side.all.flat_map(side => fitting.spins(end, side))
@@ -267,7 +267,7 @@ fn ways_to_reach(job_wall: Wall, made: Pipe) -> List<Seating> {
 }
 
 fn expect_held_fairly(sheet: Sheet, made: Pipe) {
-  (tried, ways) = (run(sheet, made), ways_to_reach(sheet.wall, made))
+  (tried, ways) = (run(sheet, made), modelled_ways(sheet.wall, made))
   found = tried.debrief else return
   drawn = found.repair
   is_told = advice.of(found, made).details.any(detail => detail.contains("turned round"))
