@@ -1,4 +1,4 @@
-import test_tabs { css, open_tab }
+import test_tabs { BrowserTab, css, open_tab }
 
 with test_tabs
 
@@ -54,4 +54,55 @@ test "on Offset, the tape's labels keep clear of the boxes' names" {
       }
     }
   }
+}
+
+fn open_wall(job: Str, number: Int, width: Int) -> BrowserTab {
+  tab = open_tab("/")
+  tab.resize(width, 800)
+  for target in [job, "Chart of walls", css("#wall-{number}")] { tab.click(target) }
+  tab
+}
+
+fn run_tape(tab: BrowserTab, from: Str, to: Str) {
+  for name in [from, to] { tab.click("Tape at the {name}") }
+}
+
+// Each label and name that shows is wholly on the picture, and has that place to itself.
+fn expect_legible(tab: BrowserTab) {
+  if tab.texts(css(".tag")).is_empty() { return }
+  (picture, tags) = (tab.bounding_box(css(".viewport")), tab.bounding_boxes(css(".tag")))
+  controls = tab.bounding_boxes(css(".viewport button"))
+  for i, tag in tags {
+    expect picture.x <= tag.x and tag.x + tag.width <= picture.x + picture.width
+    expect picture.y <= tag.y and tag.y + tag.height <= picture.y + picture.height
+    expect not tags[..i].any(other => other.overlaps(tag))
+    expect not controls.any(control => control.overlaps(tag))
+  }
+}
+
+test "on a phone, the picture's edge doesn't cut a label into another length" {
+  set_time_limit(120s)
+  (job, number, from, to, labels) = each(
+    ("The home run", 2, "junction box", "switch box", `2 3/8" down, 58 1/8" across`),
+    ("Stub-up", 25, "switch box", "outlet box", `14 1/4" down, 40 1/2" across`),
+  )
+  tab = open_wall(job, number, 390)
+  run_tape(tab, from, to)
+  expect tab.texts(css(".leg")).join(", ") == labels
+  expect_legible(tab)
+}
+
+test "a label doesn't lie over another label, or over a box's name" {
+  set_time_limit(120s)
+  (job, number, width, labels) = each(
+    ("Stub-up", 1, 390, `12" up, 36" across`),
+    ("Stub-up", 8, 1024, `10 3/4" up, 29 3/8" across`),
+    ("Rolling offset", 4, 1280, `9" up, 49" across, 3 5/8" out`),
+    ("Rolling offset", 12, 1280, `8 1/8" up, 52 1/4" across, 6 7/8" out`),
+  )
+  tab = open_wall(job, number, width)
+  run_tape(tab, "outlet box", "switch box")
+  expect tab.texts(css(".leg")).join(", ") == labels
+  expect tab.texts(css(".tag:not(.leg)")).size == if width == 390 { 0 } else { 2 }
+  expect_legible(tab)
 }
