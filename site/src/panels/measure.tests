@@ -1,4 +1,6 @@
-import test_tabs { BrowserTab, css, open_tab }
+import random
+import test_tabs { BrowserTab, css, open_tab, wait }
+import ../rules/jobs { Job }
 
 with test_tabs
 
@@ -105,4 +107,62 @@ test "a label doesn't lie over another label, or over a box's name" {
   expect tab.texts(css(".leg")).join(", ") == labels
   expect tab.texts(css(".tag:not(.leg)")).size == if width == 390 { 0 } else { 2 }
   expect_legible(tab)
+}
+
+// The reading that was taken last, as the list gives it.
+fn listed(tab: BrowserTab) -> Text { tab.texts(css(".measurements dd")).last() else "" }
+
+// The picture is at its smallest in windows of 320 and 901 pixels, and the names show from 901.
+test "between any two points, either way round, every label and name can be read" {
+  set_time_limit(120s)
+  job = each(Job.all)
+  number = 12 * job.number() + 1
+  (tab, sheet) = (open_wall(job.title, number, 320), job.sheet(number))
+  points = tape.landmarks(sheet).map(landmark => landmark.name)
+  for from in points {
+    for to in points.filter(point => point != from) {
+      run_tape(tab, from, to)
+      for width in [901, 320] {
+        tab.resize(width, 800)
+        expect tab.texts(css(".leg")).join(", ") == listed(tab)
+        expect tab.texts(css(".tag:not(.leg)")) == if width == 320 { [] } else { points[..2] }
+        expect_legible(tab)
+      }
+    }
+  }
+}
+
+test "however the picture is turned, slid and zoomed, a label is whole or left out" {
+  set_time_limit(120s)
+  width = each(320, 1024)
+  var rng = random.new(u64(width))
+  tab = open_wall("Kicked 90", 7, width)
+  run_tape(tab, "outlet box", "switch box")
+  moves = ["left", "right", "up", "down"].flat_map(arrow => ["{arrow}", "shift+{arrow}"])
+  var counts = Set<Int>()
+  for _ in 0..6 {
+    tab.click(css(".view-buttons [aria-label=\"Zoom in\"]"))
+    for _ in 0..5 {
+      tab.press_in(css(".scene"), moves[rng.below(moves.size)])
+      counts.add(tab.texts(css(".leg")).size)
+      expect_legible(tab)
+    }
+  }
+
+  expect counts.has(3) and counts.size > 1
+  tab.click("Reset the view")
+  expect tab.texts(css(".leg")).join(", ") == listed(tab)
+}
+
+test "a point's tooltip doesn't lie over a label" {
+  set_time_limit(120s)
+  tab = open_wall("Kicked 90", 1, each(320, 1024))
+  run_tape(tab, "outlet box", "switch box")
+  for point in ["edge of the column", "outlet box", "switch box"] {
+    tab.hover("Tape at the {point}")
+    wait(1s)
+    tip = tab.bounding_box(css(`[role="tooltip"]`, text: "The {point}"))
+    expect not tab.bounding_boxes(css(".leg")).any(label => label.overlaps(tip))
+    expect_legible(tab)
+  }
 }
