@@ -39,6 +39,7 @@ Drag any picture to look round it. Press `?` for help and the keys.
   bender was left.
 - Nothing that's done on one wall changes the pipe, readings or record of another.
 - A wall never counts as passed unaided if its numbers or a debrief were shown first.
+- A tape label is shown whole or not at all.
 - An example's numbers read word for word as that wall's own "Show me the numbers" does.
 - Reading an example never costs the unaided pass of the wall that's open.
 
@@ -48,6 +49,9 @@ Where the brief is silent, the page does this:
   curve uses 0.0811". Lengths go to a sixteenth of an inch, and rolls to 5°.
 - A length is never split between two lines, and can be copied from the page into a field.
 - A box with its knockout in the side has its name above it, or below while the tape rises from it.
+- While a tape is shown, its labels and the boxes' names move to stay on the picture, and clear of each other,
+  the yellow points, the buttons and any tooltip. Each stays within 40 pixels of its leg or its usual places,
+  or is left out. The list always has the reading.
 - A curve starts at the arrow and grows away from the hook. The notch is at the middle of a 45, and the
   star is one take-up short of the end of a 90. A roll is clockwise, as seen from the red end.
 - A new stick starts on the arrow, with the hook to the red end, rolled to 0°, even if its good bends are made
@@ -155,7 +159,7 @@ each hook is turned round. Whatever length a failed pipe is cut to, the first of
 
 ## What's proved
 
-Each of these has a claim, and all but one of those are in site/src/rules. They don't rule out a panic or a
+Each of these has a claim, which is in site/src/rules unless it says otherwise. They don't rule out a panic or a
 search that never ends. They also stop short of the page: that it shows their answers, and saves and reloads
 the right thing under the open wall, is only tested.
 
@@ -180,6 +184,12 @@ the right thing under the open wall, is only tested.
   word. Its tape reading is only tested.
 - Opening or closing it saves nothing, so it can't cost any wall its unaided pass. The compiler checks that
   claim, which is in panels/notebook.stet. That Undo and the bender stay as they were is only tested.
+
+**The tape's labels**
+
+- A label or name that's given a place has room there for all of its words. It's inside the picture, and clear
+  of every other and of what it was told to avoid. That claim is in scene/layout.stet. Measuring the words, the
+  points and the buttons is only tested, and so is finding a place at all.
 
 **The pipe**
 
@@ -259,7 +269,9 @@ tested, so it isn't proved that the blame falls on the mistake that you really m
 - The words of the checks and the debrief, the lengths and mark numbers in them, and when the drawn pipe is
   said to be turned round.
 - That no length has a space where a line could end.
-- That the labels of a tape between the boxes keep clear of their names, on Offset's walls 1 and 12.
+- That every label and name finds room near what it belongs to, until the picture is moved. That's tried for
+  every pair of points on all 800 walls, at four sizes of picture, with estimated sizes for the words. In
+  Chromium, it's tried for every pair on one wall of each job.
 - Reading and writing lengths, measuring the wall, and all that the page draws and saves.
 
 ## The code
@@ -268,7 +280,7 @@ tested, so it isn't proved that the blame falls on the mistake that you really m
 |-|-|
 | rules/ | The bender, the pipe, its shape, the jobs' walls and worked answers, the fitting, the debrief, each wall's record and the example, with no vars or views |
 | state/ | The open wall, the saved work, undo, and the bender's setup and handle |
-| scene/ | The camera and the SVG drawings |
+| scene/ | The camera, the SVG drawings and where the tape's labels go |
 | panels/ | The three steps and their controls |
 
 The page uses Stet's look, icons, tabs, dialog, toasts, tooltips, shortcuts, data_table, undo and
@@ -278,4 +290,6 @@ gestures. It leaves out these parts:
 - panes, because the pictures have a fixed shape and the controls a fixed width.
 - data_table's grid, for the chart of walls, because that's one list of buttons and has no rows of fields.
 - list_keys, because it moves along one line, and the chart's arrows go both ways.
+- floating, for the tape's labels, because it keeps one box in the window, and these have to stay on the
+  picture and clear of each other.
 - menus, because the one list to pick from is plain text, which a `<select>` suits.

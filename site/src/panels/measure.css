@@ -6,11 +6,6 @@
 .blade { stroke: var(--tape); stroke-width: 9; stroke-linecap: square }
 .blade-ticks { stroke: var(--ink); stroke-width: 5 }
 
-/* Each label stands aside from its leg, so that a short leg isn't hidden. */
-.leg { translate: 0 85%; color: var(--tape) }
-.leg.plumb { translate: calc(-50% - 10px) 0 }
-.leg.square { translate: calc(50% + 16px) -40% }
-
 .pin {
   position: relative;
   width: 24px;

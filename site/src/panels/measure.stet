@@ -3,14 +3,15 @@ import icons { Icon }
 import ../rules/fitting
 import ../rules/jobs { Sheet }
 import ../rules/shape { Point, Shape }
-import ../rules/tape { Leg, Reading, Span }
-import ../rules/wall { WallBox }
+import ../rules/tape { Reading, Span }
 import ../scene/camera { Camera }
 import ../scene/hung
+import ../scene/labels
 import ../scene/room
 import ../scene/viewport { Over, Viewport }
 import ../state/workshop
 import ./notebook
+import ./tape_labels { TapeLabels }
 
 pub view Measure(on.done) {
   var orbit = room.home
@@ -34,21 +35,14 @@ pub view Measure(on.done) {
       if @shown is some(reading) { <Blade camera={@camera} reading={reading}/> }
     }
     view overlay() {
-      for box in [workshop.sheet.wall.left, workshop.sheet.wall.right] key box.name {
-        <Over spot={@camera.project(place_for_name(box, @shown?.legs else []))}>
-          <span class="tag wide-only">{box.name}</span>
-        </Over>
-      }
-      for i, leg in (@shown?.legs else []) key i {
-        <Over spot={@camera.project(leg.from.mix(leg.to, 0.5))}>
-          <span
-            class="tag leg"
-            class.plumb={leg.from.y != leg.to.y}
-            class.square={leg.from.z != leg.to.z}
-          >
-            {leg.text}
-          </span>
-        </Over>
+      if @shown is some(reading) {
+        <TapeLabels camera={@camera} legs={reading.legs} key={reading.title}/>
+      } else {
+        for box in [workshop.sheet.wall.left, workshop.sheet.wall.right] key box.name {
+          <Over spot={@camera.project(labels.places_for_name(box, []).0)}>
+            <span class="tag wide-only">{box.name}</span>
+          </Over>
+        }
       }
       for i, landmark in tape.landmarks(workshop.sheet) key i {
         <Over spot={@camera.project(landmark.at)}>
@@ -88,18 +82,6 @@ pub view Measure(on.done) {
     <notebook.Method is_open={true}/>
   </div>
   <Introduction/>
-}
-
-// A name goes above its box, unless the pipe or the tape's "up" label needs that room.
-fn place_for_name(box: WallBox, legs: [Leg]) -> Point {
-  is_below = match box.facing {
-    :up => true
-    :down => false
-    :left | :right => legs.any(leg => leg.from == box.knockout and leg.to.y > leg.from.y)
-  }
-
-  middle = box.knockout - shape.heading(box.exit()) * 2.0
-  middle + shape.y_axis * (if is_below { -4.2 } else { 4.2 })
 }
 
 fn suggested_route(sheet: Sheet) -> List<Point> {

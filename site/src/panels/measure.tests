@@ -46,7 +46,7 @@ test "on Offset, the tape's labels keep clear of the boxes' names" {
     for name in ["outlet box", "thermostat box"] { tab.click("Tape at the {name}") }
     for width in [901, 1280] {
       tab.resize(width, 800)
-      expect tab.texts(css(".leg.plumb")) == [rise] and tab.is_visible("outlet box")
+      expect tab.texts(css(".leg"))[0] == rise and tab.is_visible("outlet box")
       (picture, tags) = (tab.bounding_box(css(".viewport")), tab.bounding_boxes(css(".tag")))
       expect tags.size == 4
       for i, tag in tags {
@@ -163,6 +163,16 @@ test "a point's tooltip doesn't lie over a label" {
     wait(1s)
     tip = tab.bounding_box(css(`[role="tooltip"]`, text: "The {point}"))
     expect not tab.bounding_boxes(css(".leg")).any(label => label.overlaps(tip))
+    expect_legible(tab)
+  }
+}
+
+test "a reading that's taken in another tab is labelled in this one" {
+  set_time_limit(120s)
+  (tab, other) = (open_wall("Rolling offset", 1, 320), open_wall("Rolling offset", 1, 1280))
+  for to in ["edge of the column", "switch box", "edge of the column"] {
+    run_tape(other, "outlet box", to)
+    expect tab.texts(css(".leg")).join(", ") == listed(other)
     expect_legible(tab)
   }
 }

@@ -107,7 +107,9 @@ pub fn untidiness(wall: Wall, bent: Shape, seating: Seating) -> F64 {
 
 // Every way that the shape reaches both boxes, from the tidiest.
 pub fn ways_to_reach(wall: Wall, bent: Shape) -> List<Seating> {
-  claim every seating: Seating { result.has(seating) == arrival(wall, bent, seating).reaches() }
+  claim every seating: Seating {
+    result.has(seating) == arrival(wall, bent, seating).reaches()
+  }
 
   var reaching = all_seatings().filter(seating => arrival(wall, bent, seating).reaches())
   reaching.sort_by(seating => untidiness(wall, bent, seating))
