@@ -1,4 +1,4 @@
-import test_tabs { css, open_tab }
+import test_tabs { BrowserTab, css, open_tab }
 import ../panels/steps { coordinates, mark, open_bench }
 
 with test_tabs
@@ -29,5 +29,28 @@ test "every picture slides each way from the keyboard, without turning" {
     after = coordinates(tab, line)
     expect not before.is_empty()
     for i, was in before { expect after[i].is_near(was + move[i % 2], 0.11) }
+  }
+}
+
+// The control that has the focus is in the window, and either clear of the picture or part of it.
+fn expect_focus_in_sight(tab: BrowserTab, window_height: Int) {
+  (name, control) = (tab.name_of(css(":focus")), tab.bounding_box(css(":focus")))
+  is_in_window = control.y >= -1.0 and control.y + control.height <= F64(window_height) + 1.0
+  is_covered =
+    tab.count(css(".viewport :focus")) == 0 and control.overlaps(tab.bounding_box(css(".viewport")))
+  expect (name, is_in_window, is_covered) == (name, true, false)
+}
+
+test "on a phone, Shift+Tab brings each of the bender's controls out from under the picture" {
+  set_time_limit(120s)
+  (width, height) = each((320, 640), (390, 740))
+  tab = open_tab("/")
+  tab.resize(width, height)
+  for name in ["Fresh wall", "Mark & bend"] { tab.click(name) }
+  mark(tab, "10")
+  tab.focus("Show me the numbers")
+  while not tab.is_focused("Distance to mark") {
+    tab.press("shift+tab")
+    expect_focus_in_sight(tab, height)
   }
 }
