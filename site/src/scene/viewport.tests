@@ -1,5 +1,5 @@
 import test_tabs { BrowserTab, css, open_tab }
-import ../panels/steps { coordinates, mark, open_bench }
+import ../panels/steps { bend, coordinates, mark, open_bench }
 
 with test_tabs
 
@@ -53,4 +53,31 @@ test "on a phone, Shift+Tab brings each of the bender's controls out from under 
     tab.press("shift+tab")
     expect_focus_in_sight(tab, height)
   }
+}
+
+// At 600 by 600 pixels, the picture covers as much of the window as it ever does.
+test "at every step, each control is in sight when Tab or Shift+Tab comes to it" {
+  set_time_limit(120s)
+  (width, height) = each((320, 640), (600, 600))
+  tab = open_bench("Offset")
+  tab.resize(width, height)
+  bend(tab, "19", 31)
+  mark(tab, "31")
+  step = each("Measure", "Mark & bend", "Trial fit")
+  tab.click(step)
+  tab.focus(css(".scene"))
+  var count = 0
+  while tab.count(css(".stage :focus")) == 1 {
+    expect_focus_in_sight(tab, height)
+    tab.press("tab")
+    count += 1
+  }
+
+  expect count >= 6
+  for _ in 0..count {
+    tab.press("shift+tab")
+    expect_focus_in_sight(tab, height)
+  }
+
+  expect tab.is_focused(css(".scene"))
 }
