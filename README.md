@@ -52,6 +52,7 @@ Where the brief is silent, the page does this:
 - While a tape is shown, its labels and the boxes' names move to stay on the picture, and clear of each other,
   the yellow points, the buttons and any tooltip. Each stays within 40 pixels of its leg or its usual places,
   or is left out. The list always has the reading.
+- On a phone, the picture stays at the top of the window. A control that gets the focus is scrolled clear of it.
 - A curve starts at the arrow and grows away from the hook. The notch is at the middle of a 45, and the
   star is one take-up short of the end of a 90. A roll is clockwise, as seen from the red end.
 - A new stick starts on the arrow, with the hook to the red end, rolled to 0°, even if its good bends are made
@@ -268,6 +269,7 @@ tested, so it isn't proved that the blame falls on the mistake that you really m
   that a length that's blamed isn't the one asked for.
 - The words of the checks and the debrief, the lengths and mark numbers in them, and when the drawn pipe is
   said to be turned round.
+- That on a phone, each control of each step is in sight when Tab or Shift+Tab comes to it, in Chromium.
 - That no length has a space where a line could end.
 - That every label and name finds room near what it belongs to, until the picture is moved. That's tried for
   every pair of points on all 800 walls, at four sizes of picture, with estimated sizes for the words. In

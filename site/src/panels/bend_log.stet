@@ -33,5 +33,5 @@ pub view BendLog(pipe: Pipe) {
     is_paged: false,
   )
 
-  <data_table.Table table={@table} label="Bends" style.max-height="80vh"/>
+  <data_table.Table table={@table} label="Bends"/>
 }

@@ -55,11 +55,12 @@ test "on a phone, Shift+Tab brings each of the bender's controls out from under 
   }
 }
 
-// At 600 by 600 pixels, the picture covers as much of the window as it ever does.
+// At 600 by 600 pixels, the picture covers as much of the window as it ever does. The home run's
+// debrief has the longest table.
 test "at every step, each control is in sight when Tab or Shift+Tab comes to it" {
   set_time_limit(120s)
   (width, height) = each((320, 640), (600, 600))
-  tab = open_bench("Offset")
+  tab = open_bench("The home run")
   tab.resize(width, height)
   bend(tab, "19", 31)
   mark(tab, "31")
