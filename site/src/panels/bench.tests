@@ -82,3 +82,18 @@ test "the bench still works when nothing can be saved" {
   cut(tab, "46")
   expect sum(tab) == `46" straight = 46"` and tab.is_visible(`Mark 1 at 10"`)
 }
+
+test "the length under the pointer isn't cut by either edge of a scrolled tape" {
+  set_time_limit(120s)
+  tab = open_bench()
+  tab.resize(320, 640)
+  tab.scroll_by(css(".scroller"), each(0.0, 120.0, 999.0), 0.0)
+  (frame, stick) = (tab.bounding_box(css(".scroller")), tab.bounding_box(css(".stick")))
+  (left, right) = (max(frame.x, stick.x), min(frame.x + frame.width, stick.x + stick.width))
+  for x in [left + 2.0, (left + right) / 2.0, right - 2.0] {
+    tab.point_at(css(".scroller"), x - frame.x, stick.y - frame.y + 8.0)
+    label = tab.bounding_box(css(".strip .tag"))
+    expect frame.x <= label.x and label.x + label.width <= frame.x + frame.width
+    expect label.x - 4.0 <= x <= label.x + label.width + 4.0
+  }
+}
