@@ -15,6 +15,10 @@ text { fill: var(--ink); font-size: 11px; font-weight: 700; text-anchor: middle 
 .flag::after { content: ""; position: absolute; top: 28px; left: calc(50% - 1px); width: 2px; height: 16px; background: black; pointer-events: none }
 .pencil { pointer-events: none }
 
+/* The length follows the pointer, but stops short of an edge that would cut it into another. */
+.readout { position: absolute; inset: 2px 0 auto; display: flex }
+.readout .tag { position: sticky; inset-inline: -28px; flex: none; min-width: 4.4rem; text-align: center }
+
 .sum { color: var(--muted-foreground); font-size: 0.9rem; text-align: center }
 .sum span, .sum b { white-space: nowrap }
 .sum b { color: var(--foreground) }

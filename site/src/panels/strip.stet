@@ -51,7 +51,12 @@ pub view Strip() {
         </button>
       }
       if @hovered is some(at) {
-        <span class="tag flag pencil" style.left="{percent(inches.to_ticks(at))}%">{show(at)}</span>
+        along = percent(inches.to_ticks(at))
+        <span class="flag pencil" style.left="{along}%"></span>
+        <div class="readout pencil">
+          <span style.width="calc({along}% - 2.2rem)"></span>
+          <span class="tag">{show(at)}</span>
+        </div>
       }
     </div>
   </div>
