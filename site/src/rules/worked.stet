@@ -48,7 +48,7 @@ pub fn back_to_back(up: F64, across: F64, up_to_window: F64) -> Answer {
   Answer {
     working: [
       "The window is {show(up_to_window)} up, so cross 3\" higher, at {show(height)}. Mark {first.sum}, and pull to 93° on the arrow, hook toward the red end, rolled to 0°.",
-      "Mark {show(across)} + 3/4\" = {show(width)} from the back of the 90, which is {show(second)} from the red end. Star, hook toward the far end, roll to 0°, 93°.",
+      "Mark {show(across)} + 3/4\" = {show(width)} from the back of the 90, which is {show(second)} from the red end. Star, hook toward the far end, roll to 0°, and pull to 93°.",
       "The last leg is {show(height)} - {show(up)} = {show(last_leg)}. Cut to {show(height)} + {show(across)} + {show(last_leg)} - 2 × 2\" = {show(cut)}.",
     ],
     example: example([bend(first.mark, 90), bend(second, 90, lineup: on_star)], cut),

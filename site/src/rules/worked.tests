@@ -47,7 +47,7 @@ test "a rolling offset's true rise is rounded before it's used" {
 // The marks and cuts are checked on every wall in apprentice.tests. These are the figures between.
 test "the words show each sum on the way" {
   expect words(back_to_back(2.125, 41.5, 12.25))
-    == `The window is 12 1/4" up, so cross 3" higher, at 15 1/4". Mark 15 1/4" + 3/8" - 5" = 10 5/8", and pull to 93° on the arrow, hook toward the red end, rolled to 0°. Mark 41 1/2" + 3/4" = 42 1/4" from the back of the 90, which is 55 3/16" from the red end. Star, hook toward the far end, roll to 0°, 93°. The last leg is 15 1/4" - 2 1/8" = 13 1/8". Cut to 15 1/4" + 41 1/2" + 13 1/8" - 2 × 2" = 65 7/8".`
+    == `The window is 12 1/4" up, so cross 3" higher, at 15 1/4". Mark 15 1/4" + 3/8" - 5" = 10 5/8", and pull to 93° on the arrow, hook toward the red end, rolled to 0°. Mark 41 1/2" + 3/4" = 42 1/4" from the back of the 90, which is 55 3/16" from the red end. Star, hook toward the far end, roll to 0°, and pull to 93°. The last leg is 15 1/4" - 2 1/8" = 13 1/8". Cut to 15 1/4" + 41 1/2" + 13 1/8" - 2 × 2" = 65 7/8".`
   expect words(saddle(50.25, 20.125, 1.75))
     == `Rise 1 3/4" + 3/4" = 2 1/2". The center is 20 1/8" + 2 1/2 × 3/16" = 20 5/8". Pull to 48° on the notch, hook toward the red end, rolled to 0°. Mark 2 1/2 × 2 1/2" = 6 1/4" to each side. Roll to 180° and pull to 24° on the arrow: at 14 3/8" with the hook toward the far end, and at 26 7/8" toward the red end. Cut to 50 1/4" + 2 1/2 × 3/8" = 51 3/16".`
   expect words(wide_saddle(55.5, 20.25, 9.5, 2.625))
