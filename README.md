@@ -8,13 +8,6 @@ server, and it keeps your work in the browser. It's written in Stet, whose pages
     stet prove --thorough
     stet test --thorough --scripts    # some of the page tests need Chromium
 
-## An open question
-
-Should an example give the numbers of a wall that can still be passed unaided? Its ticket makes no exception,
-but that would break one of two rules below. Either the wall could pass unaided after its numbers were shown,
-or something done on the next wall would change its record. So for now that example gives just the tape's
-reading. To give the numbers too, one of those rules has to be eased.
-
 ## Using it
 
 1. **Measure.** Pick two yellow points on the wall to run a tape between them. Each job comes with
@@ -73,7 +66,7 @@ Where the brief is silent, the page does this:
 - A job's walls have the same boxes, kinds of obstacle, allowance and rules of thumb. The distances along
   the run vary, and so does the stub, rise or kick. A saddle's rise varies with the size of its drain or duct.
 - No two walls of a job have the same worked pipe. Wall 1's passes on no other wall, and no wall's passes
-  on the next.
+  on the next. One may pass on some other wall, and counts there like any other pipe.
 - "Show me the numbers" works the rules of thumb through from the open wall's tape readings, with the
   same angles, lineups, rolls and room to spare on every wall. It gives every bend's symbol, hook and roll.
   Each figure is rounded to the nearest sixteenth, halves up, before it's used again.
@@ -89,6 +82,7 @@ Where the brief is silent, the page does this:
   a reload, starting from wall 1.
 - Each wall keeps its own pipe, tape readings and record. Changing walls scraps nothing, and leaves
   nothing to undo. Tabs share that work, and if two save within a few milliseconds, one change can be lost.
+  Work in another tab empties Undo, even if it's on another wall.
 
 ### Passing unaided
 
@@ -270,7 +264,8 @@ tested, so it isn't proved that the blame falls on the mistake that you really m
 - The words of the checks and the debrief, the lengths and mark numbers in them, and when the drawn pipe is
   said to be turned round.
 - That on a phone, each control of each step is in sight when Tab or Shift+Tab comes to it, in Chromium.
-- That no length has a space where a line could end.
+- That no length has a space where a line could end, and that the edge of the bench's tape doesn't cut the one
+  under the pointer.
 - That every label and name finds room near what it belongs to, until the picture is moved. That's tried for
   every pair of points on all 800 walls, at four sizes of picture, with estimated sizes for the words. In
   Chromium, it's tried for every pair on one wall of each job.

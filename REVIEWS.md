@@ -1,5 +1,7 @@
 # Reviews
 
+The six bugs below have been fixed. The owner has settled both reviews' questions as the page stands.
+
 ## 2027-01-08, of 472cbaf
 
 Three bugs, all in the tape's labels on the picture at Measure. The list of readings under "Measure the wall"
