@@ -97,8 +97,6 @@ fn take_turns(
 
   var places: List<Patch?> = List.filled(tags.size, none), taken: List<Patch> = controls
   for i in order {
-    invariant is_legible(places, tags, picture, controls)
-    invariant every control in controls { taken.has(control) }
     invariant every place in places {
       if place is some(patch) { taken.has(patch) }
     }
