@@ -159,6 +159,9 @@ test "a point's tooltip doesn't lie over a label" {
   tab = open_wall("Kicked 90", 1, each(320, 1024))
   run_tape(tab, "outlet box", "switch box")
   for point in ["edge of the column", "outlet box", "switch box"] {
+    // The last tooltip may lie over this point, so it has to close first.
+    tab.hover(css("h1"))
+    wait(1s)
     tab.hover("Tape at the {point}")
     wait(1s)
     tip = tab.bounding_box(css(`[role="tooltip"]`, text: "The {point}"))
