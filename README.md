@@ -250,9 +250,9 @@ tested, so it isn't proved that the blame falls on the mistake that you really m
 - On all 800 walls: that a pipe made from the words of the worked answer passes, however the bender was left,
   and that the tape and a pencil give its marks and cut. rules/apprentice.tests does both, and shares no sums
   with the page.
-- That every way to a new stick sets the bender back.
 - Also on all 800: that they vary, fit the picture and match their job's description, that no pipe carries
   over from wall 1 or to the next wall, and that none has moved since it was released.
+- That every way to a new stick sets the bender back.
 - The chart, the count of unaided walls, each tab's open wall, and that Undo stays on its wall.
 - That the drawn pipe is chosen as "What the debrief names" says.
 - That it can be made at the bench, with rolls in steps of 5°.

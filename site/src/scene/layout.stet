@@ -20,7 +20,7 @@ fn Patch.high(self) -> Spot { vec2(F64(@right()), F64(@bottom())) }
 
 pub fn Patch.center(self) -> Spot { @low().mix(@high(), 0.5) }
 
-pub fn Patch.grown(self, by: Int) -> Patch {
+fn Patch.grown(self, by: Int) -> Patch {
   Patch { x: @x - by, y: @y - by, width: @width + 2 * by, height: @height + 2 * by }
 }
 
