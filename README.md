@@ -240,6 +240,7 @@ tested, so it isn't proved that the blame falls on the mistake that you really m
   All the saved work is then set aside, including the other walls' pipes, passes and help, and the page
   goes back to any work from when each job had one wall. The bench never saves such a pipe, so it takes an
   edit by hand or a stricter rule in a later version.
+- A save that's damaged in this or any other way is set aside without a notice.
 
 ## What's only tested
 
