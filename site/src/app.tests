@@ -117,6 +117,17 @@ test "a saved pipe whose curve runs off its end is set aside" {
   expect steps.sum(tab) == `120" straight = 120"`
 }
 
+test "a save that's cut short is set aside without a notice" {
+  tab = open_bench()
+  cut(tab, "46")
+  saved = tab.stored(:local, "walls") else panic("the cut is saved")
+  tab.store(:local, "walls", saved[..saved.size - 5])
+  tab.reload()
+  expect tab.screen() == open_tab("/", browser: "another").screen()
+  tab.click("Mark & bend")
+  expect steps.sum(tab) == `120" straight = 120"`
+}
+
 test "no length can be split between lines, at any step of any job" {
   set_time_limit(120s)
   tab = open_tab("/")

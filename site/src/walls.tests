@@ -2,7 +2,7 @@
 import json
 import test_tabs { BrowserTab, css, open_blank_tab, open_tab }
 import ./app
-import ./panels/steps { bend, cut, mark, sum }
+import ./panels/steps { bend, cut, mark, sum, tally }
 import ./rules/apprentice
 import ./rules/inches
 import ./rules/jobs { Job }
@@ -25,8 +25,6 @@ const clean = "This wall can still be passed unaided. Opening its numbers, or a 
 const helped = "This wall has had help, so it can no longer be passed unaided."
 const passed = "This wall has been passed, but not unaided."
 const passed_unaided = "This wall has been passed unaided."
-
-fn tally(tab: BrowserTab) -> Text { tab.texts(css(".tally")).join("") }
 
 test "work from before there were a hundred walls is kept, also once new work is saved" {
   set_time_limit(120s)
@@ -163,6 +161,33 @@ test "undo doesn't carry a pipe straight from one wall to the next" {
   expect tab.is_disabled("Undo") and tab.is_disabled("Redo")
 }
 
+test "Next job opens the wall that was last open there, and the last job has no next" {
+  set_time_limit(120s)
+  tab = open_tab("/")
+  tab.click("Offset")
+  open_wall(tab, 12)
+  tab.click("Stub-up")
+  make_stub(tab, "7 3/8", 93, "46")
+  tab.click("Next job: Offset")
+  expect tab.is_visible("Job 2: Offset") and wall_shown(tab) == "Wall 12"
+  expect tab.is_visible("Measure the wall")
+
+  for name in ["The home run", "Mark & bend", "Show me the numbers"] { tab.click(name) }
+  orders = apprentice.read(:home_run, numbers(tab))
+  for order in orders.bends {
+    mark(tab, inches.show(order.mark))
+    tab.click(order.lineup.symbol.label)
+    tab.click(if order.lineup.hook == :red { "Red end" } else { "Far end" })
+    tab.type("Roll", "{order.roll}")
+    steps.pull(tab, order.pull)
+  }
+
+  cut(tab, inches.show(orders.cut))
+  tab.click("Trial fit")
+  expect tab.is_visible("It passes.")
+  expect tab.texts(css(".controls button")) == ["Fresh wall", "Back to the bench"]
+}
+
 test "the chart works from the keyboard" {
   tab = open_tab("/")
   tab.press_in("Chart of walls", "enter")
@@ -230,6 +255,37 @@ test "a first pass with no help is unaided, and stays so whatever comes later" {
   tab.click("Mark & bend")
   expect sum(tab).ends_with(`= 46"`) and tab.is_visible(`Mark 1 at 7 3/8"`)
   expect tab.is_visible(passed_unaided) and charted(tab, "passed unaided") == ["1"]
+}
+
+test "the keys undo and redo at the bench but not at Measure, and the pass is still unaided" {
+  tab = steps.open_bench()
+  bend(tab, "7 3/8", 93)
+  cut(tab, "46")
+  tab.click("Measure")
+  for key in ["ctrl+z", "b"] { tab.press(key) }
+  expect sum(tab).ends_with(`= 46"`)
+  tab.press("ctrl+z")
+  expect sum(tab).ends_with(`= 120"`)
+  tab.press("ctrl+shift+z")
+  expect sum(tab).ends_with(`= 46"`)
+  tab.press("t")
+  expect tab.is_visible("It passes.") and tab.is_visible(passed_unaided)
+}
+
+test "one wall's worked pipe can pass unaided on another" {
+  set_time_limit(120s)
+  tab = open_tab("/")
+  tab.click("Four-bend saddle")
+  open_wall(tab, 15)
+  tab.click("Mark & bend")
+  for (distance, roll) in [("10 1/8", 0), ("19 5/8", 180), ("36 5/8", 180), ("46 1/8", 0)] {
+    bend(tab, distance, 31, roll: roll)
+  }
+
+  cut(tab, "59 1/8")
+  tab.click("Trial fit")
+  expect tab.texts(css(".findings li"))[0] == `Reaches both boxes, 3/16" from dead on.`
+  expect wall_shown(tab) == "Wall 15" and tab.is_visible(passed_unaided)
 }
 
 test "leaving a trial for another wall or job gives that one no help" {
@@ -328,6 +384,23 @@ test "help in one tab counts in another, which stays on its own wall" {
   expect second.is_visible("It passes.") and second.is_visible(passed)
   expect first.is_visible(clean) and first.is_visible(`Mark 2 at 2"`)
   expect sum(first) == `120" straight = 120"`
+}
+
+test "help on another wall in another tab empties Undo, but leaves the pipe to pass unaided" {
+  set_time_limit(120s)
+  first = open_tab("/")
+  open_wall(first, 2)
+  first.click("Mark & bend")
+  bend(first, "11 1/8", 93)
+  expect first.is_enabled("Undo")
+  second = open_tab("/")
+  second.click("Show me the numbers")
+  expect wall_shown(second) == "Wall 1" and second.is_visible(helped)
+  expect first.is_disabled("Undo") and first.is_visible(clean)
+  expect sum(first).starts_with(`11 1/8" straight + 7 5/16" curve`)
+  cut(first, "56 1/8")
+  first.click("Trial fit")
+  expect first.is_visible(passed_unaided)
 }
 
 // What the open example says: whose figures they are, the tape's reading and the numbers.

@@ -1,5 +1,5 @@
 import test_tabs { css }
-import ./steps { cut, mark, open_bench, sum }
+import ./steps { bend, cut, mark, open_bench, pull, sum, tally }
 
 with test_tabs
 
@@ -35,6 +35,32 @@ test "a mistake is explained, and what was typed is left to mend" {
   cut(tab, "50")
   expect tab.is_visible("A saw can only make it shorter.")
   expect sum(tab) == `40" straight = 40"`
+}
+
+test "the saw has to leave the whole curve, and a place can't be marked twice" {
+  tab = open_bench()
+  bend(tab, "7 3/8", 93)
+  cut(tab, "0")
+  expect tab.is_visible("That would leave no pipe.")
+  cut(tab, "14 5/8")
+  expect tab.is_visible("Cut beyond the last bend and its mark.")
+  mark(tab, "7.375")
+  expect tab.is_visible("There's a mark there already.") and sum(tab).ends_with(`= 120"`)
+  cut(tab, "14 11/16")
+  expect sum(tab) == `7 3/8" straight + 7 5/16" curve + 0" straight = 14 11/16"`
+}
+
+test "the pencil can measure from the back of a bend once that keeps 85°" {
+  tab = open_bench()
+  origins = css(`[aria-label="Measured from"] option`)
+  bend(tab, "10", 87)
+  expect tab.is_visible("84° of 120° allowed")
+  expect tab.texts(origins) == ["from the red end", "from mark 1"]
+  pull(tab, 88)
+  expect tab.texts(origins) == ["from the red end", "from mark 1", "from back of bend 1"]
+  tab.type("Measured from", "from back of bend 1")
+  mark(tab, "20")
+  expect tab.is_visible(`Mark 2 at 31 7/8"`) and tab.value("Measured from") == "the red end"
 }
 
 test "a cut can be undone and redone, and outlasts a reload" {
@@ -73,6 +99,16 @@ test "scrapping asks first" {
   tab.click("New stick")
   tab.click("Scrap it")
   expect sum(tab) == `120" straight = 120"` and tab.is_disabled("New stick")
+}
+
+test "a pipe that another tab changes while the question is open isn't scrapped" {
+  (first, second) = (open_bench(), open_bench())
+  mark(first, "10")
+  first.click("New stick")
+  cut(second, "46")
+  first.click("Scrap it")
+  expect sum(first) == `46" straight = 46"` and first.is_visible(`Mark 1 at 10"`)
+  expect tally(first) == "0 of 8 jobs passed · 0 walls unaided · 0 sticks scrapped"
 }
 
 test "the bench still works when nothing can be saved" {

@@ -1,5 +1,5 @@
 import test_tabs { BrowserTab, css }
-import ./steps { bend, cut, mark, open_bench, sum }
+import ./steps { bend, cut, mark, open_bench, sum, tally }
 
 with test_tabs
 
@@ -45,6 +45,26 @@ test "a new stick can start with the bends that were good" {
   tab.click("New stick, with the good bends")
   tab.click("Scrap it")
   expect sum(tab) == `9" straight + 2 7/16" curve + 108 9/16" straight = 120"`
+}
+
+test "a new stick has just the bends before the one that's blamed, and nothing to undo" {
+  set_time_limit(120s)
+  tab = open_bench("Four-bend saddle")
+  for (distance, roll) in [("14", 0), ("22", 180), ("36", 0), ("44", 0)] {
+    bend(tab, distance, 31, roll: roll)
+  }
+
+  cut(tab, "62")
+  expect read_debrief(tab)[0] == "Bend 3 is rolled wrong."
+  tab.click("New stick, with the good bends")
+  expect tab.has_text(
+    css("dialog"),
+    "You'll get a fresh ten-foot stick, with 2 good bends made again.",
+  )
+  tab.click("Scrap it")
+  expect tab.texts(css("tbody tr > :first-child")) == [`1 at 14"`, `2 at 22"`]
+  expect sum(tab).ends_with(`= 120"`) and tab.is_disabled("Undo")
+  expect tally(tab) == "0 of 8 jobs passed · 0 walls unaided · 1 stick scrapped"
 }
 
 test "a pipe that's too long isn't scrap, but one that's too short is" {

@@ -20,6 +20,8 @@ pub fn cut(tab: BrowserTab, length: Str) {
 
 pub fn sum(tab: BrowserTab) -> Text { tab.texts(css(".sum")).join("") }
 
+pub fn tally(tab: BrowserTab) -> Text { tab.texts(css(".tally")).join("") }
+
 pub fn pull(tab: BrowserTab, degrees: Int) {
   tab.type("Pull, in degrees", "{degrees}")
   tab.click("Pull")
