@@ -1,13 +1,13 @@
 // The card that names the first mark or bend responsible.
 import icons { Icon }
 import ../rules/advice
-import ../rules/repair
+import ../rules/likeness
 import ../rules/trial { Debrief }
 import ../state/workshop
 
 pub view DebriefCard(debrief: Debrief, on.restart) {
   live told = advice.of(debrief, workshop.pipe)
-  live sound_count = repair.shared_count(workshop.pipe.bends, debrief.repair.pipe.bends)
+  live sound_count = likeness.shared_count(workshop.pipe.bends, debrief.repair.pipe.bends)
 
   task count_as_help { workshop.record_help() }
 

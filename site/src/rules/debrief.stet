@@ -2,8 +2,8 @@
 // the red end, that the nearest passing pipe changes.
 import ./bender { Bend }
 import ./inches { Sixteenths }
+import ./likeness
 import ./pipe { Pipe }
-import ./repair
 
 pub type Slip = mark | lineup | roll | angle
 
@@ -84,11 +84,11 @@ pub fn first_fault(made: Pipe, repaired: Pipe) -> Fault {
     }
   }
 
-  if repair.lone_swap(made.bends, repaired.bends) is some((bend, wanted)) {
+  if likeness.lone_swap(made.bends, repaired.bends) is some((bend, wanted)) {
     return :wrong(first_slip(bend, wanted), bend, wanted)
   }
 
-  shared = repair.shared_count(made.bends, repaired.bends)
+  shared = likeness.shared_count(made.bends, repaired.bends)
   match (made.bends.get(shared), repaired.bends.get(shared)) {
     (none, none) => :cut(repaired.length)
     (none, some(wanted)) => :missing(wanted)

@@ -5,6 +5,7 @@ import ./fitting
 import ./helpers { bend, length, piece, worked_answer }
 import ./jobs { Job }
 import ./wall { Side }
+import ./repair
 
 fn repair_of(job: Job, pipe: Pipe, number: WallNumber = 1) -> Pipe {
   (repair.nearest(job.sheet(number), pipe) else panic("there's no repair")).pipe

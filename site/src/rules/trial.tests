@@ -7,6 +7,7 @@ import ./inches
 import ./jobs { Job }
 import ./model { lenient }
 import ./wall { Side }
+import ./likeness
 
 const on_star = Lineup { symbol: :star, hook: :far }
 
@@ -173,7 +174,7 @@ fn reworked(take pipe: Pipe, drawn: Pipe) -> Pipe? {
 fn follow_debrief(made: Pipe, drawn: Pipe) -> Pipe {
   saved = reworked(made, drawn)
   expect debrief.is_spoiled(made, drawn) == (saved is none)
-  good_bends = made.bends[..repair.shared_count(made.bends, drawn.bends)]
+  good_bends = made.bends[..likeness.shared_count(made.bends, drawn.bends)]
   saved else reworked(piece(good_bends), drawn) else panic("the drawn pipe can't be made")
 }
 
