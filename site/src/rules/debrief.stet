@@ -134,21 +134,3 @@ spec fn differs_in(slip: Slip, made: Bend, wanted: Bend) -> Bool {
     :angle => made.pull != wanted.pull
   }
 }
-
-// A pipe that only needs more bends, further pulls or a cut isn't scrap yet.
-pub fn is_spoiled(made: Pipe, repaired: Pipe) -> Bool {
-  // Nobody is left to mend a bend in any way but by pulling it further.
-  claim if first_fault(made, repaired).blamed() is some(bend) and not result {
-    any wanted in repaired.bends {
-      wanted == Bend { ..bend, pull: wanted.pull } and wanted.pull > bend.pull
-    }
-  }
-
-  repaired.length > made.length
-    or made.bends.any(bend => not repaired.bends.any(wanted => can_become(bend, wanted)))
-}
-
-fn can_become(bend: Bend, wanted: Bend) -> Bool {
-  is_set_alike = wanted == Bend { ..bend, pull: wanted.pull }
-  wanted == bend or (is_set_alike and wanted.degrees() > bend.degrees())
-}

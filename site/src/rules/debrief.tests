@@ -6,6 +6,7 @@ import ./helpers { bend, length, piece, worked_answer }
 import ./jobs { Job }
 import ./wall { Side }
 import ./repair
+import ./remedy
 
 fn repair_of(job: Job, pipe: Pipe, number: WallNumber = 1) -> Pipe {
   (repair.nearest(job.sheet(number), pipe) else panic("there's no repair")).pipe
@@ -79,7 +80,7 @@ test "a missing bend spoils a pipe only if a later bend is wrong too" {
   (last, spoils) = each(("44", false), ("45", true))
   made = piece([bend("14", 31), bend("36", 31, roll: 180), bend(last, 31)], cut: "62")
   expect first_fault(made, repaired) == :missing(bend("22", 31, roll: 180))
-  expect is_spoiled(made, repaired) == spoils
+  expect remedy.is_spoiled(made, repaired) == spoils
 }
 
 test "a bad pull planted in any bend of any job is traced to that bend" {

@@ -1,10 +1,10 @@
 // What's to be done with a failed pipe itself, whatever the debrief teaches for next time.
+import ./bender { Bend }
+import ./cutting
 import ./debrief
 import ./fitting
 import ./inches { Sixteenths }
 import ./pipe { Pipe }
-import ./repair { Repair }
-import ./shape { Shape }
 import ./spinning
 import ./wall { Wall }
 
@@ -16,37 +16,39 @@ pub type Remedy =
   | new_stick
 
 pub fn of(wall: Wall, made: Pipe, drawn: Pipe) -> Remedy {
-  claim (result == :rework) == not debrief.is_spoiled(made, drawn)
+  claim (result == :rework) == not is_spoiled(made, drawn)
 
   // When a cut is said to save the pipe, the saw makes that cut, and the pipe then passes.
-  claim if result is :saw(length) { sawn(made, length) is not none }
-  claim if result is :saw(length) and sawn(made, length) is some(piece) {
+  claim if result is :saw(length) { cutting.sawn(made, length) is not none }
+  claim if result is :saw(length) and cutting.sawn(made, length) is some(piece) {
     if fitting.passes(wall, piece) returns passes { passes }
   }
 
-  if not debrief.is_spoiled(made, drawn) { return :rework }
+  if not is_spoiled(made, drawn) { return :rework }
   if is_saved_at(wall, made, drawn.length) { return :saw(drawn.length) }
-  lengths = repair.spanning_lengths(wall, made).filter(length => is_saved_at(wall, made, length))
+  lengths = cutting.spanning_lengths(wall, made).filter(length => is_saved_at(wall, made, length))
   if lengths.is_empty() { :new_stick } else { :saw(lengths[lengths.size / 2]) }
 }
 
-fn is_saved_at(wall: Wall, made: Pipe, length: Sixteenths) -> Bool {
-  pipe = sawn(made, length) else return false
-  seating = spinning.find_seating(wall, Shape(pipe)) else return false
-  Repair { pipe, seating }.works_on(wall)
-}
-
-// What's left of the pipe, if the saw accepts the cut.
-fn sawn(made: Pipe, length: Sixteenths) -> Pipe? {
-  claim if result is some(piece) {
-    piece.length == length < made.length
-      and piece.bends == made.bends
-      and every bend in made.bends {
-        bend.end() <= inches.to_ticks(length) and bend.mark <= length
-      }
+// A pipe that only needs more bends, further pulls or a cut isn't scrap yet.
+pub fn is_spoiled(made: Pipe, repaired: Pipe) -> Bool {
+  // Nobody is left to mend a bend in any way but by pulling it further.
+  claim if debrief.first_fault(made, repaired).blamed() is some(bend) and not result {
+    any wanted in repaired.bends {
+      wanted == Bend { ..bend, pull: wanted.pull } and wanted.pull > bend.pull
+    }
   }
 
-  var pipe = copy made
-  pipe.cut(length) catch _ { return none }
-  pipe
+  repaired.length > made.length
+    or made.bends.any(bend => not repaired.bends.any(wanted => can_become(bend, wanted)))
+}
+
+fn can_become(bend: Bend, wanted: Bend) -> Bool {
+  is_set_alike = wanted == Bend { ..bend, pull: wanted.pull }
+  wanted == bend or (is_set_alike and wanted.degrees() > bend.degrees())
+}
+
+fn is_saved_at(wall: Wall, made: Pipe, length: Sixteenths) -> Bool {
+  piece = cutting.sawn(made, length) else return false
+  spinning.passing_seating(wall, piece) is not none
 }

@@ -1,15 +1,16 @@
-// Looks for the passing pipe that's most like a failed one. proposals.stet suggests the bends,
-// and the fitting has the last word on each, in `verify`.
+// Chooses the passing pipe that's most like a failed one. proposals.stet suggests the bends,
+// aiming.stet cuts and holds them, and the fitting has the last word on each.
+import ./aiming { Candidate }
 import ./bender { Bend }
+import ./cutting
 import ./fitting { Seating }
-import ./inches { Sixteenths }
 import ./jobs { Sheet }
 import ./likeness
 import ./pipe { Pipe }
 import ./proposals
 import ./shape { Shape }
 import ./spinning
-import ./wall { Side, Wall }
+import ./wall { Wall }
 
 pub data Repair { pipe: Pipe, seating: Seating }
 
@@ -42,69 +43,65 @@ fn as_worked(sheet: Sheet) -> Repair? {
   Repair { pipe: sheet.example, seating }
 }
 
-// A proposal that has been bent, cut to suit, and held with its red end in one box.
-type Candidate { pipe: Pipe, seating: Seating, arrival: fitting.Arrival }
-
-fn candidates(wall: Wall, bends: [Bend]) -> List<Candidate> {
-  stick = Pipe.with_bends(bends) else return []
-  Side.all.filter_map(side => aim(wall, stick, side))
+// The first proposal that passes.
+fn first_of(wall: Wall, made: Pipe, proposed: [List<Bend>]) -> Repair? {
+  first_verified(wall, made, proposed.flat_map(bends => aiming.candidates(wall, bends)))
 }
 
-// Cuts the stick and spins it to end as near the other box as it can, if that's near enough.
-fn aim(wall: Wall, stick: Pipe, side: Side) -> Candidate? {
-  (from, to) = wall.boxes_from(side)
-  target = from.exit().inverse().times(to.exit())
-  end = Shape(stick).far_end
-
-  // Where the knockouts are parallel, every spin gives the same heading, so go by position.
-  is_parallel = shape.heading(target).x.abs() > 0.5
-  (have, want) = if is_parallel {
-    (end.at, target.at)
-  } else {
-    (shape.heading(end), -shape.heading(target))
-  }
-
-  degrees = (want.z.atan2(want.y) - have.z.atan2(have.y)).to_degrees()
-  steps = (degrees * F64(fitting.spins_per_degree)).round().to_int_clamped()
-  seating = Seating { end: :red, side, spin: steps.floor_mod(fitting.spin_count) }
-
-  spun = shape.turned(shape.x_axis, degrees).times(end)
-  excess = inches.to_sixteenths((spun.at - target.at).dot(shape.heading(spun)))
-  pipe = try cut_to(stick, inches.stick_length - excess)
-  arrival = fitting.arrival(wall, Shape(pipe), seating)
-  if arrival.reaches() { Candidate { pipe, seating, arrival } } else { none }
-}
-
-fn cut_to(stick: Pipe, length: Int) -> Pipe? {
-  var pipe = try Pipe.with_bends(stick.bends)
-  if length != pipe.length {
-    pipe.cut(try Sixteenths.of(length)) catch _ { return none }
-  }
-
-  pipe
-}
-
-// Keeps the length that the pipe was really cut to, if that works too.
-fn verify(wall: Wall, made: Pipe, candidate: Candidate) -> Repair? {
+// Aiming misses a pipe that only just fits, so this goes on to try every length, held every way.
+fn cut_to_suit(wall: Wall, made: Pipe, proposal: Pipe?) -> Repair? {
   claim if result is some(repair) { repair.works_on(wall) }
 
-  for length in [made.length, candidate.pipe.length] {
-    pipe = cut_to(candidate.pipe, length) else continue
-    for spin in spins_to_try(candidate) {
-      repair = Repair { pipe, seating: Seating { ..candidate.seating, spin } }
-      if repair.works_on(wall) { return repair }
-    }
+  stick = try proposal
+  if first_of(wall, made, [stick.bends]) is some(repair) { return repair }
+  for length in cutting.spanning_lengths(wall, stick).sorted_by(it => (it - made.length).abs()) {
+    pipe = cutting.on_new_stick(stick, length) else continue
+    if spinning.passing_seating(wall, pipe) is some(seating) { return Repair { pipe, seating } }
   }
 
   none
 }
 
-// A saddle ends on the line that it starts on, so aiming it says nothing about its spin.
-fn spins_to_try(candidate: Candidate) -> List<fitting.Spin> {
-  end = Shape(candidate.pipe).far_end.at
-  if end.y.hypot(end.z) > fitting.max_gap { return [candidate.seating.spin] }
-  roll = candidate.pipe.bends.first()?.roll else 0
-  [0, 90, 180, 270].map(turn => (roll + turn) % 360 * fitting.spins_per_degree)
+// The proposal that passes with the best rank.
+fn best_of(wall: Wall, made: Pipe, proposed: [List<Bend>]) -> Repair? {
+  var found = proposed.flat_map(bends => aiming.candidates(wall, bends))
+  found.sort_by(candidate => rank_of(candidate, made))
+  first_verified(wall, made, found)
+}
+
+// The fields are compared in order, and the lowest rank is the best.
+type Rank {
+  // A change that makes the pipe land true has found the mistake, while one that scrapes in has
+  // only made up for it.
+  degrees_of_skew: Int,
+  whole_quarters_of_gap: Int,
+  // Of two that are as true, one that leaves the marks alone is taken, and then the later, since
+  // all before it was sound.
+  moves_marks: Bool,
+  bends_from_first_change: Int,
+  // These only break ties.
+  hundredths_of_gap: Int,
+  sixteenths_moved: Int,
+}
+
+Rank is Ordered
+
+// The rules of thumb themselves land up to 3/16" out, so gaps are first compared only by the
+// quarter inch. Otherwise a chance hundredth would decide which bend is blamed.
+const hundredths_in_a_quarter = 25
+
+fn rank_of(candidate: Candidate, made: Pipe) -> Rank {
+  bends = candidate.pipe.bends
+  hundredths_of_gap = (candidate.arrival.gap.length() * 100.0).to_int_clamped()
+  sixteenths_moved = (made.bends.sum(bend => bend.mark) - bends.sum(bend => bend.mark)).abs()
+  Rank {
+    degrees_of_skew: candidate.arrival.skew.round().to_int_clamped(),
+    whole_quarters_of_gap: hundredths_of_gap / hundredths_in_a_quarter,
+    moves_marks: sixteenths_moved > 0,
+    bends_from_first_change: made.bends.size - likeness.shared_count(made.bends, bends),
+    hundredths_of_gap,
+    sixteenths_moved,
+  }
 }
 
 fn first_verified(wall: Wall, made: Pipe, found: [Candidate]) -> Repair? {
@@ -117,56 +114,17 @@ fn first_verified(wall: Wall, made: Pipe, found: [Candidate]) -> Repair? {
   none
 }
 
-fn first_of(wall: Wall, made: Pipe, proposed: [List<Bend>]) -> Repair? {
-  first_verified(wall, made, proposed.flat_map(bends => candidates(wall, bends)))
-}
-
-// Aiming misses a pipe that only just fits, so this goes on to try every length, held every way.
-fn cut_to_suit(wall: Wall, made: Pipe, proposal: Pipe?) -> Repair? {
+// Keeps the length that the pipe was really cut to, if that works too.
+fn verify(wall: Wall, made: Pipe, candidate: Candidate) -> Repair? {
   claim if result is some(repair) { repair.works_on(wall) }
 
-  stick = try proposal
-  if first_of(wall, made, [stick.bends]) is some(repair) { return repair }
-  for length in spanning_lengths(wall, stick).sorted_by(it => (it - made.length).abs()) {
-    pipe = cut_to(stick, length) else continue
-    seating = spinning.find_seating(wall, Shape(pipe)) else continue
-    repair = Repair { pipe, seating }
-    if repair.works_on(wall) { return repair }
+  for length in [made.length, candidate.pipe.length] {
+    pipe = cutting.on_new_stick(candidate.pipe, length) else continue
+    for spin in candidate.spins_to_try() {
+      repair = Repair { pipe, seating: Seating { ..candidate.seating, spin } }
+      if repair.works_on(wall) { return repair }
+    }
   }
 
   none
-}
-
-// The lengths that leave the stick's ends as far apart as the knockouts, give or take the gap.
-pub fn spanning_lengths(wall: Wall, stick: Pipe) -> List<Int> {
-  span = (wall.right.knockout - wall.left.knockout).length()
-  bent = Shape(stick)
-  var lengths = List<Int>()
-  for length in 1..=stick.length {
-    end = bent.point_at(inches.from_ticks(inches.to_ticks(length)))
-    if (end.length() - span).abs() <= fitting.max_gap { lengths.push(length) }
-  }
-
-  lengths
-}
-
-// A change that makes the pipe land true has found the mistake, while one that scrapes in has only
-// made up for it. Of two that are as true, the later is taken, since all before it was sound.
-fn best_of(wall: Wall, made: Pipe, proposed: [List<Bend>]) -> Repair? {
-  var found = proposed.flat_map(bends => candidates(wall, bends))
-  found.sort_by(candidate => {
-    hundredths = (candidate.arrival.gap.length() * 100.0).to_int_clamped()
-    skew = candidate.arrival.skew.round().to_int_clamped()
-    moved = (made.bends.sum(bend => bend.mark) - candidate.pipe.bends.sum(bend => bend.mark)).abs()
-    (
-      skew,
-      hundredths / 25,
-      moved > 0,
-      -likeness.shared_count(made.bends, candidate.pipe.bends),
-      hundredths,
-      moved,
-    )
-  })
-
-  first_verified(wall, made, found)
 }

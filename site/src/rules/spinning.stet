@@ -2,8 +2,21 @@
 // every spin, this skips those that are too near a bad one to do any better.
 import ./bender
 import ./fitting { Seating }
+import ./pipe { Pipe }
 import ./shape { Point, Shape }
 import ./wall { Side, Wall, WallBox }
+
+// A way to hold the pipe so that it passes, which the fitting has confirmed.
+pub fn passing_seating(wall: Wall, pipe: Pipe) -> Seating? {
+  claim if result is some(found) {
+    pipe.total_degrees() <= wall.allowance and fitting.fits(wall, Shape(pipe), found)
+  }
+
+  bent = Shape(pipe)
+  seating = try find_seating(wall, bent)
+  passes = pipe.total_degrees() <= wall.allowance and fitting.fits(wall, bent, seating)
+  if passes { seating } else { none }
+}
 
 pub fn find_seating(wall: Wall, bent: Shape) -> Seating? {
   claim if result is some(found) and fitting.fits(wall, bent, found) returns fits { fits }

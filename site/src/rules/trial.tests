@@ -173,7 +173,7 @@ fn reworked(take pipe: Pipe, drawn: Pipe) -> Pipe? {
 // Makes the drawn pipe as the debrief's card says to, which is on a new stick only if need be.
 fn follow_debrief(made: Pipe, drawn: Pipe) -> Pipe {
   saved = reworked(made, drawn)
-  expect debrief.is_spoiled(made, drawn) == (saved is none)
+  expect remedy.is_spoiled(made, drawn) == (saved is none)
   good_bends = made.bends[..likeness.shared_count(made.bends, drawn.bends)]
   saved else reworked(piece(good_bends), drawn) else panic("the drawn pipe can't be made")
 }
