@@ -150,7 +150,7 @@ fn expect_kept(tab: BrowserTab, fault: Str, length: Str) {
   expect read_debrief(tab).is_empty() and tab.is_visible("It passes.")
 }
 
-test "a stub that's 1° over is kept by cutting it to the drawn length" {
+test "a stub that's 1° over is kept by cutting it to the repaired pipe's length" {
   set_time_limit(120s)
   tab = open_bench()
   bend(tab, "7 3/8", 94)
@@ -158,7 +158,7 @@ test "a stub that's 1° over is kept by cutting it to the drawn length" {
   expect_kept(tab, "Bend 1 is 1° over.", "46")
 }
 
-test "a stub that's 3° over is kept at a length of its own, and the drawn one is for next time" {
+test "a stub that's 3° over is kept at a length of its own, and the repaired one is for next time" {
   set_time_limit(120s)
   tab = open_bench()
   bend(tab, "7 3/8", 96)

@@ -114,19 +114,21 @@ fn expect_only_hit(tab: BrowserTab, obstacle: Str, distances: [Int]) {
 
 test "a home run whose saddle is 3 inches late reaches both boxes, and hits the drain" {
   set_time_limit(120s)
-  var bends = Job.home_run.sheet(1).example.bends
+  var bends = Job.home_run.sheet(1).worked_pipe.bends
   for i, at in ["36 1/8", "43 5/8", "51 1/8"] { bends[i + 1].mark = helpers.length(at) }
   expect_only_hit(try_on(:home_run, bends, "77 1/8"), "drain", [38, 39])
 }
 
 test "a home run whose saddle faces the wall reaches both boxes, and hits the wall" {
   set_time_limit(120s)
-  example = Job.home_run.sheet(2).example
-  bends = example.bends.map(it => Bend { ..it, roll: (360 - it.roll) % 360 })
-  expect_only_hit(try_on(:home_run, bends, show(example.length), number: 2), "wall", [31, 32, 33])
+  worked_pipe = Job.home_run.sheet(2).worked_pipe
+  bends = worked_pipe.bends.map(it => Bend { ..it, roll: (360 - it.roll) % 360 })
+  expect_only_hit(try_on(:home_run, bends, show(worked_pipe.length), number: 2), "wall", [
+    31, 32, 33,
+  ])
 }
 
-test "a back-to-back that's too low hits the window, and the drawn pipe is said to be turned round" {
+test "a back-to-back that's too low hits the window, and the repaired pipe is said to be turned round" {
   set_time_limit(120s)
   on_star = Lineup { symbol: :star, hook: :far }
   bends = [helpers.bend("8 3/8", 93), helpers.bend("51 7/16", 93, lineup: on_star)]
@@ -143,7 +145,7 @@ test "a back-to-back that's too low hits the window, and the drawn pipe is said 
 
 test "an offset that's too short to reach is held as it was meant to go" {
   set_time_limit(120s)
-  tab = try_on(:offset, Job.offset.sheet(1).example.bends, "53")
+  tab = try_on(:offset, Job.offset.sheet(1).worked_pipe.bends, "53")
   expect tab.texts(css(".findings li"))[..2]
     == [`Misses the thermostat box: 2 1/2" short.`, "Clears every obstacle."]
   expect tab.texts(css(".debrief p")) == [

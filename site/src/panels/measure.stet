@@ -85,8 +85,9 @@ pub view Measure(on.done) {
 }
 
 fn suggested_route(sheet: Sheet) -> List<Point> {
-  seating = fitting.find_seating(sheet.wall, Shape(sheet.example)) else panic("an example fits")
-  hung.hang(sheet.wall, sheet.example, seating).line
+  seating =
+    fitting.tidiest_seating(sheet.wall, Shape(sheet.worked_pipe)) else panic("a worked pipe fits")
+  hung.hang(sheet.wall, sheet.worked_pipe, seating).line
 }
 
 view Introduction() {

@@ -3,13 +3,13 @@ import ./fitting { Seating }
 import ./helpers { bend, piece }
 import ./repair { Repair }
 
-// All that's said of these bends, when the pipe that's drawn is the offset's worked answer.
+// All that's said of these bends, when the repaired pipe is the offset's worked answer.
 fn said(bends: [Bend], cut: Str = "55 1/2") -> List<Text> {
   made = piece(bends, cut: cut)
-  drawn = piece([bend("9", 31), bend("21", 31, roll: 180)], cut: "55 1/2")
-  repaired = Repair { pipe: drawn, seating: Seating { end: :red, side: :left, spin: 0 } }
-  fault = debrief.first_fault(made, drawn)
-  advice = of(Debrief { fault, repair: repaired, remedy: :new_stick, is_turned_round: false }, made)
+  repaired = piece([bend("9", 31), bend("21", 31, roll: 180)], cut: "55 1/2")
+  nearest = Repair { pipe: repaired, seating: Seating { end: :red, side: :left, spin: 0 } }
+  fault = debrief.first_fault(made, repaired)
+  advice = of(Debrief { fault, repair: nearest, remedy: :new_stick, is_turned_round: false }, made)
   ([advice.headline] + advice.details).map(inches.plain)
 }
 

@@ -157,7 +157,7 @@ test "on every wall, a pipe that's made from the words of the worked answer pass
   job = each(Job.all)
   sheet = job.sheet(each(1..=100))
   made = make(read(job, sheet.working))
-  expect made.bends == sheet.example.bends and made.length == sheet.example.length
+  expect made.bends == sheet.worked_pipe.bends and made.length == sheet.worked_pipe.length
   expect trial.run(sheet, made).passes()
   expect model.judge(sheet.wall, made, model.strict) == :passes
 }
@@ -168,7 +168,7 @@ test "on every wall, the words make the same pipe however the bender was left be
   left = Setting { lineup, roll: each(0, 180, 275) }
   for sheet in jobs.sheets_of(job) {
     expect read(job, sheet.working, left: left).bends.sorted_by(it => it.mark)
-      == sheet.example.bends
+      == sheet.worked_pipe.bends
   }
 }
 

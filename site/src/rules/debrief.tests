@@ -54,7 +54,7 @@ test "an offset that starts too late is blamed on its first mark" {
   expect blame(:offset, piece([bend("18", 31), bend("30", 31, roll: 180)])) == (:mark, 1)
 }
 
-test "an offset of 45s isn't blamed for differing from the example's 30s" {
+test "an offset of 45s isn't blamed for differing from the worked pipe's 30s" {
   expect blame(:offset, piece([bend("10", 47), bend("22", 47, roll: 180)])) == (:mark, 2)
   expect blame(:offset, piece([bend("10", 47), bend("18 1/2", 47, roll: 150)])) == (:roll, 2)
 }
@@ -76,7 +76,7 @@ test "a bend too many or too few is named" {
 }
 
 test "a missing bend spoils a pipe only if a later bend is wrong too" {
-  repaired = Job.wide_saddle.sheet(1).example
+  repaired = Job.wide_saddle.sheet(1).worked_pipe
   (last, spoils) = each(("44", false), ("45", true))
   made = piece([bend("14", 31), bend("36", 31, roll: 180), bend(last, 31)], cut: "62")
   expect first_fault(made, repaired) == :missing(bend("22", 31, roll: 180))
@@ -85,7 +85,7 @@ test "a missing bend spoils a pipe only if a later bend is wrong too" {
 
 test "a bad pull planted in any bend of any job is traced to that bend" {
   job = each(Job.all)
-  var bends = job.sheet(1).example.bends
+  var bends = job.sheet(1).worked_pipe.bends
   i = each(0..bends.size)
 
   // A saddle that is pulled too little can bow away from the wall and still pass.
@@ -127,9 +127,10 @@ fn expect_traced(
     :angle => bends[i].pull = stray.pull
   }
 
-  // A stub with the other box's mark is also that box's answer with its hook turned round. Only one
-  // of the two can be named, and it's the lineup.
-  is_mirrored = job == :stub and bends[0].mark == job.sheet(number).example.length - answer[0].mark
+  // A stub with the other box's mark is also that box's answer with its hook the other way. Only
+  // one of the two can be named, and it's the lineup.
+  is_mirrored =
+    job == :stub and bends[0].mark == job.sheet(number).worked_pipe.length - answer[0].mark
   expected = if is_mirrored { Slip.lineup } else { slip }
 
   // If there are only two bends, turning either one gives the same shape, and the later is named.
@@ -137,14 +138,14 @@ fn expect_traced(
 
   var made = Pipe.with_bends(bends) else return
   made.cut(cut) catch _ {}
-  drawn = repair_of(job, made, number: number)
+  repaired = repair_of(job, made, number: number)
 
   // A slip that's slight enough leaves nothing to mend but the length.
-  if drawn.bends == made.bends { return }
-  expect first_fault(made, drawn) is :wrong(named, blamed, _)
+  if repaired.bends == made.bends { return }
+  expect first_fault(made, repaired) is :wrong(named, blamed, _)
     and (named, blamed) == (expected, culprit)
-  expect drawn.bends.size == bends.size
-  expect bends.filter(other => not drawn.bends.has(other)) == [culprit]
+  expect repaired.bends.size == bends.size
+  expect bends.filter(other => not repaired.bends.has(other)) == [culprit]
 }
 
 test "any one mark, lineup, roll or pull that's off a worked answer is named, and mended alone" (
@@ -168,7 +169,7 @@ test "any one mark, lineup, roll or pull that's off a worked answer is named, an
 test "each near miss of a worked answer, and each other lineup, is named and mended alone" {
   job = each(Job.all)
   answer = worked_answer(job, each(Side.all), 35)
-  cut = job.sheet(1).example.length
+  cut = job.sheet(1).worked_pipe.length
   for i, right in answer {
     for error in [-80, -32, -16, 16, 32, 80] {
       expect_traced(job, answer, i, :mark, Bend { ..right, mark: right.mark + error }, cut)
@@ -203,7 +204,7 @@ fn own_route(job: Job, number: WallNumber, seed: u64) -> Pipe {
   var rng = random.new(seed)
   sheet = job.sheet(number)
   var route = piece(worked_answer(job, Side.all[rng.below(2)], rng.below(360), number: number))
-  route.cut(sheet.example.length) catch _ { panic("the worked answer can be cut") }
+  route.cut(sheet.worked_pipe.length) catch _ { panic("the worked answer can be cut") }
   for _ in 0..24 {
     var bends = copy route.bends
     i = rng.below(bends.size)
@@ -240,11 +241,11 @@ fn expect_angles_put_back(job: Job, number: WallNumber, seed: u64, cut: Sixteent
 
     var made = Pipe.with_bends(bends) else continue
     made.cut(cut) catch _ {}
-    drawn = repair_of(job, made, number: number)
-    if drawn.bends == made.bends { continue }
-    expect drawn.bends == route.bends
+    repaired = repair_of(job, made, number: number)
+    if repaired.bends == made.bends { continue }
+    expect repaired.bends == route.bends
     first = bends.find_where(pulled => not route.bends.has(pulled)) else panic("one has changed")
-    expect first_fault(made, drawn) == :wrong(:angle, bends[first], route.bends[first])
+    expect first_fault(made, repaired) == :wrong(:angle, bends[first], route.bends[first])
   }
 }
 
@@ -270,14 +271,14 @@ fn expect_only_missing(job: Job, route: [Bend], cut: Sixteenths, number: WallNum
   for done in stages.filter(it => it.size < route.size) {
     var made = piece(done)
     made.cut(cut) catch _ {}
-    drawn = repair_of(job, made, number: number)
-    expect done.filter(good => not drawn.bends.has(good)) == []
+    repaired = repair_of(job, made, number: number)
+    expect done.filter(good => not repaired.bends.has(good)) == []
 
     // The home run's 90s, with just one outer bend of its saddle, make a route of their own.
-    if drawn.bends == made.bends {
-      expect fitting.passes(job.sheet(number).wall, drawn)
+    if repaired.bends == made.bends {
+      expect fitting.passes(job.sheet(number).wall, repaired)
     } else {
-      expect first_fault(made, drawn) is :missing(_)
+      expect first_fault(made, repaired) is :missing(_)
     }
   }
 }

@@ -117,7 +117,7 @@ pub fn ways_to_reach(wall: Wall, bent: Shape) -> List<Seating> {
 }
 
 // The tidiest way that the shape reaches both boxes and clears the obstacles, if there is one.
-pub fn find_seating(wall: Wall, bent: Shape) -> Seating? {
+pub fn tidiest_seating(wall: Wall, bent: Shape) -> Seating? {
   claim if result is some(found) { fits(wall, bent, found) }
   claim if result is none {
     every seating: Seating { not fits(wall, bent, seating) }
@@ -140,5 +140,5 @@ pub fn passes(wall: Wall, pipe: Pipe) -> Bool {
     total <= wall.allowance and any seating: Seating { fits(wall, bent, seating) }
   }
 
-  pipe.total_degrees() <= wall.allowance and find_seating(wall, Shape(pipe)) is not none
+  pipe.total_degrees() <= wall.allowance and tidiest_seating(wall, Shape(pipe)) is not none
 }

@@ -81,7 +81,7 @@ test "a pipe can't go through the floor" {
 // Two degrees put the long leg's end an inch out, but the short leg's by less than half of one.
 test "a pipe that only fits with its far end seated still passes" {
   open_stub = piece([bend("7 3/8", 91)], cut: "45 5/8")
-  expect find_seating(corner, Shape(open_stub))?.end == :far
+  expect tidiest_seating(corner, Shape(open_stub))?.end == :far
   expect passes(corner, open_stub)
 }
 
@@ -152,7 +152,7 @@ test "a pipe that's near an answer passes just when the model says" (job: Job, s
   expect_judged_alike(job, seed)
 }
 
-test "on every job, the pipes that are drawn meet every outcome" {
+test "on every job, the random pipes meet every outcome" {
   set_time_limit(120s)
   job = each(Job.all)
   outcomes = List.filled_by(60, seed => expect_judged_alike(job, u64(seed)))
@@ -174,7 +174,7 @@ test "a tip that's buried by over 1/128 of an inch is a contact" {
   expect first_contact(bent, held, block(:duct, (face, 70.0), (0.0, 40.0), 6.0)) is not none
 }
 
-// Drawn pipes seldom graze these two, so the model says little about just where they are.
+// Random pipes seldom graze these two, so the model says little about just where they are.
 test "a pipe may lie against the wall or the floor, but not in either" {
   (up, out, clears) = each((0.354, 0.354, true), (0.352, 9.0, false), (9.0, 0.352, false))
   in_line = Wall {

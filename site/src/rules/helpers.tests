@@ -55,12 +55,12 @@ pub fn any_pipe(edit rng: Rng) -> Pipe {
 
 // A job's worked answer as it's bent from the box on this side, with all of its rolls turned.
 pub fn worked_answer(job: Job, side: Side, turn: Roll, number: WallNumber = 1) -> List<Bend> {
-  example = job.sheet(number).example
-  var bends = copy example.bends
+  worked_pipe = job.sheet(number).worked_pipe
+  var bends = copy worked_pipe.bends
   if side == :right {
     bends.reverse()
     for edit made in bends {
-      made.mark = example.length - made.mark
+      made.mark = worked_pipe.length - made.mark
       made.lineup.hook = if made.lineup.hook == :far { :red } else { :far }
       made.roll = (-made.roll).floor_mod(360)
     }
@@ -81,6 +81,9 @@ pub fn near_answer(edit rng: Rng, job: Job, number: WallNumber = 1) -> Pipe {
   }
 
   var pipe = piece(bends)
-  pipe.cut(job.sheet(number).example.length + rng.between(-9, 9)) catch _ { panic("it can be cut") }
+  pipe.cut(job.sheet(number).worked_pipe.length + rng.between(-9, 9)) catch _ {
+    panic("it can be cut")
+  }
+
   pipe
 }

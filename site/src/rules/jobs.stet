@@ -35,8 +35,9 @@ pub data Sheet {
   // The trade's rules of thumb, and then those rules worked through for this wall.
   method: List<Text>,
   working: List<Text>,
-  // The worked answer's pipe. The debrief compares a pipe with it, but the fitting never sees it.
-  example: Pipe,
+  // The pipe that those steps make. The debrief compares a pipe with it, but the fitting never sees
+  // it.
+  worked_pipe: Pipe,
 }
 
 pub fn Job.sheet(self, number: WallNumber) -> Sheet {
@@ -56,8 +57,8 @@ pub fn Job.sheet(self, number: WallNumber) -> Sheet {
 // A proof can't follow the floating point, so the compiler fits each worked answer to its wall.
 const walls_whose_answer_passes = Job.all.map(job => List.filled_by(wall_count, i => {
   sheet = job.sheet(i + 1)
-  sheet.example.total_degrees() <= sheet.wall.allowance
-    and spinning.find_seating(sheet.wall, Shape(sheet.example)) is not none
+  sheet.worked_pipe.total_degrees() <= sheet.wall.allowance
+    and spinning.first_seating(sheet.wall, Shape(sheet.worked_pipe)) is not none
 }))
 
 pub proof fn every_worked_answer_passes(job: Job, number: WallNumber) {
@@ -74,7 +75,7 @@ fn stub(edit thrown: Dice) -> Sheet {
   y = thrown.throw(24.0, down + 9.0, down + 13.0)
   panel_x = x + thrown.throw(13.0, 6.0, across - 19.0)
   panel_y = y - down + thrown.throw(5.0, 3.0, 6.0)
-  Answer { working, example } = worked.stub(down, across)
+  Answer { working, worked_pipe } = worked.stub(down, across)
   Sheet {
     brief: "Drop out of the switch box and run under the panel to the outlet.",
     wall: Wall {
@@ -89,7 +90,7 @@ fn stub(edit thrown: Dice) -> Sheet {
       `A 90 cuts the corner, so the pipe needs to be 2" shorter than its two legs.`,
     ],
     working,
-    example,
+    worked_pipe,
   }
 }
 
@@ -100,7 +101,7 @@ fn offset(edit thrown: Dice) -> Sheet {
   x = thrown.throw(9.0, 7.0, 64.0 - across)
   y = thrown.throw(14.0, 11.0, 17.0)
   corner = vec3(x + to_heater, y + rise - 3.0, 1.0)
-  Answer { working, example } = worked.offset(rise, across, to_heater)
+  Answer { working, worked_pipe } = worked.offset(rise, across, to_heater)
   Sheet {
     brief: "Step the run up to the thermostat box before it meets the heater.",
     wall: Wall {
@@ -116,7 +117,7 @@ fn offset(edit thrown: Dice) -> Sheet {
       `The run shrinks, so add 1/4" of pipe for each inch of rise at 30°, or 3/8" at 45°.`,
     ],
     working,
-    example,
+    worked_pipe,
   }
 }
 
@@ -128,7 +129,7 @@ fn back_to_back(edit thrown: Dice) -> Sheet {
   y = thrown.throw(16.0, 13.0, 17.0)
   margin = thrown.throw(6.0, 4.5, 7.0)
   corner = vec3(x + margin, y + up_to_window, 1.0)
-  Answer { working, example } = worked.back_to_back(up, across, up_to_window)
+  Answer { working, worked_pipe } = worked.back_to_back(up, across, up_to_window)
   Sheet {
     brief: "Go up, over the window and back down, in one piece.",
     wall: Wall {
@@ -144,7 +145,7 @@ fn back_to_back(edit thrown: Dice) -> Sheet {
       "Put the star on that mark, with the hook toward the far end. There's nothing to deduct.",
     ],
     working,
-    example,
+    worked_pipe,
   }
 }
 
@@ -155,7 +156,7 @@ fn saddle(edit thrown: Dice) -> Sheet {
   x = thrown.throw(9.0, 6.0, 66.0 - across)
   y = thrown.throw(20.0, 14.0, 26.0)
   face = vec3(x + to_drain, y, 1.0 + out)
-  Answer { working, example } = worked.saddle(across, to_drain, out)
+  Answer { working, worked_pipe } = worked.saddle(across, to_drain, out)
   Sheet {
     brief: "Hop over the drain, and come back to the wall in line.",
     wall: Wall {
@@ -171,7 +172,7 @@ fn saddle(edit thrown: Dice) -> Sheet {
       `Add 3/8" of pipe for each inch of rise.`,
     ],
     working,
-    example,
+    worked_pipe,
   }
 }
 
@@ -183,7 +184,7 @@ fn wide_saddle(edit thrown: Dice) -> Sheet {
   x = thrown.throw(6.0, 5.0, 67.0 - across)
   y = thrown.throw(20.0, 14.0, 26.0)
   edge = vec3(x + to_duct, y, 1.0 + out)
-  Answer { working, example } = worked.wide_saddle(across, to_duct, width, out)
+  Answer { working, worked_pipe } = worked.wide_saddle(across, to_duct, width, out)
   Sheet {
     brief: "Climb out over the duct, run across its face, and come back in.",
     wall: Wall {
@@ -202,7 +203,7 @@ fn wide_saddle(edit thrown: Dice) -> Sheet {
       `Leave about 2" to spare on each side, and allow for the shrink of both offsets.`,
     ],
     working,
-    example,
+    worked_pipe,
   }
 }
 
@@ -213,7 +214,7 @@ fn kick(edit thrown: Dice) -> Sheet {
   x = thrown.throw(16.0, 8.0, 59.0 - across)
   y = thrown.throw(30.0, down + 11.0, down + 13.0)
   edge = vec3(x + across - thrown.throw(4.0, 3.0, 6.0), y - down + 10.0, out)
-  Answer { working, example } = worked.kick(down, across, out)
+  Answer { working, worked_pipe } = worked.kick(down, across, out)
   Sheet {
     brief: "Drop and turn, and kick out to the box on the face of the column.",
     wall: Wall {
@@ -229,7 +230,7 @@ fn kick(edit thrown: Dice) -> Sheet {
       "A quarter roll one way kicks out from the wall, and the other way kicks into it.",
     ],
     working,
-    example,
+    worked_pipe,
   }
 }
 
@@ -241,7 +242,7 @@ fn rolling_offset(edit thrown: Dice) -> Sheet {
   x = thrown.throw(9.0, 6.0, 63.0 - across)
   y = thrown.throw(14.0, 12.0, 20.0)
   edge = vec3(x + to_column, y, out)
-  Answer { working, example } = worked.rolling_offset(up, across, out, to_column)
+  Answer { working, worked_pipe } = worked.rolling_offset(up, across, out, to_column)
   Sheet {
     brief: "Move up and out at once. There's only allowance for one offset.",
     wall: Wall {
@@ -257,7 +258,7 @@ fn rolling_offset(edit thrown: Dice) -> Sheet {
       `At 45°, the marks go 1.4 times that apart, and each inch of it needs 3/8" more pipe.`,
     ],
     working,
-    example,
+    worked_pipe,
   }
 }
 
@@ -271,7 +272,7 @@ fn home_run(edit thrown: Dice) -> Sheet {
   y = thrown.throw(30.0, down_to_panel + 14.0, down_to_panel + 18.0)
   corner = vec3(x + thrown.throw(33.0, to_drain + 7.0, across - 17.0), y - down_to_panel, 1.0)
   face = vec3(x + to_drain, corner.y - 4.0, 1.0 + out)
-  Answer { working, example } = worked.home_run(down, across, down_to_panel, to_drain, out)
+  Answer { working, worked_pipe } = worked.home_run(down, across, down_to_panel, to_drain, out)
   Sheet {
     brief: "Go down, over the drain, under the panel and up again, with no couplings.",
     wall: Wall {
@@ -292,7 +293,7 @@ fn home_run(edit thrown: Dice) -> Sheet {
       "Measure from the back of the first 90, and add all of the saddle's shrink before you mark the second.",
     ],
     working,
-    example,
+    worked_pipe,
   }
 }
 

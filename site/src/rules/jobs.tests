@@ -12,20 +12,20 @@ pub fn sheets_of(job: Job) -> List<Sheet> { List.filled_by(100, i => job.sheet(i
 // three times.
 test "each job's rules of thumb land within 3/16 of an inch" {
   sheet = each(Job.all).sheet(each(1..=100))
-  expect fitting.passes(sheet.wall, sheet.example)
-  bent = Shape(sheet.example)
-  seating = fitting.find_seating(sheet.wall, bent) else panic("it passed")
+  expect fitting.passes(sheet.wall, sheet.worked_pipe)
+  bent = Shape(sheet.worked_pipe)
+  seating = fitting.tidiest_seating(sheet.wall, bent) else panic("it passed")
   expect fitting.arrival(sheet.wall, bent, seating).gap.length() < 0.1875
 }
 
-test "each worked answer gives the marks, pulls and cut of its example" {
+test "each worked answer gives the marks, pulls and cut of its pipe" {
   sheet = each(Job.all).sheet(each(1..=100))
   words = inches.unbroken(sheet.working.join(" "))
-  for made in sheet.example.bends {
+  for made in sheet.worked_pipe.bends {
     expect words.contains(" {inches.show(made.mark)}") and words.contains(" {made.pull}°")
   }
 
-  expect words.ends_with("= {inches.show(sheet.example.length)}.")
+  expect words.ends_with("= {inches.show(sheet.worked_pipe.length)}.")
 }
 
 test "no job can be done with a straight piece" {
@@ -70,7 +70,7 @@ test "a job's walls differ only in their measurements" {
       [it.wall.left, it.wall.right].map(box => (box.name, box.facing)),
       it.wall.fixtures.map(fixture => fixture.kind),
       it.landmarks.map(landmark => landmark.name),
-      it.example.bends.map(made => (made.pull, made.lineup, made.roll)),
+      it.worked_pipe.bends.map(made => (made.pull, made.lineup, made.roll)),
     )
   )
 
@@ -113,7 +113,7 @@ test "each distance along the run, and each main figure, takes at least ten valu
 }
 
 test "no two walls of a job have the same worked pipe" {
-  pipes = sheets_of(each(Job.all)).map(sheet => sheet.example)
+  pipes = sheets_of(each(Job.all)).map(sheet => sheet.worked_pipe)
   for pipe in pipes { expect pipes.count(it => it == pipe) == 1 }
 }
 
@@ -121,8 +121,8 @@ test "wall 1's pipe passes on no other wall, and no wall's passes on the next" {
   set_time_limit(120s)
   sheets = sheets_of(each(Job.all))
   for i, sheet in sheets {
-    expect (i, fitting.passes(sheet.wall, sheets[0].example)) == (i, i == 0)
-    expect (i, fitting.passes(sheets[(i + 1) % 100].wall, sheet.example)) == (i, false)
+    expect (i, fitting.passes(sheet.wall, sheets[0].worked_pipe)) == (i, i == 0)
+    expect (i, fitting.passes(sheets[(i + 1) % 100].wall, sheet.worked_pipe)) == (i, false)
   }
 }
 

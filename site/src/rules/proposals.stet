@@ -5,13 +5,13 @@ import ./inches { Sixteenths }
 import ./likeness
 import ./pipe { Pipe }
 
-// An angle within this many degrees of the example's was meant to be that angle.
+// An angle within this many degrees of the worked pipe's was meant to be that angle.
 const near_angle = 10
 
-// A stick with these bends pulled to the example's angles, if all of theirs are near those.
-pub fn angles_put_back(bends: List<Bend>, example: Pipe) -> Pipe? {
-  if bends.size != example.bends.size { return none }
-  for plan in both_ways(example) {
+// A stick with these bends pulled to the worked pipe's angles, if all of theirs are near those.
+pub fn angles_put_back(bends: List<Bend>, worked_pipe: Pipe) -> Pipe? {
+  if bends.size != worked_pipe.bends.size { return none }
+  for plan in both_ways(worked_pipe) {
     errors = List.filled_by(bends.size, i => bends[i].degrees() - plan[i].degrees())
     if errors.all(error => error.abs() <= near_angle) {
       return Pipe.with_bends(List.filled_by(bends.size, i => Bend {
@@ -24,10 +24,11 @@ pub fn angles_put_back(bends: List<Bend>, example: Pipe) -> Pipe? {
   none
 }
 
-// The example, from either box and at any turn, if only one slip keeps these bends from being it.
-pub fn one_slip_undone(bends: List<Bend>, example: Pipe) -> List<List<Bend>> {
+// The worked pipe, from either box and at any turn, if only one slip keeps these bends from being
+// it.
+pub fn one_slip_undone(bends: List<Bend>, worked_pipe: Pipe) -> List<List<Bend>> {
   var proposals = List<List<Bend>>()
-  for plan in both_ways(example) {
+  for plan in both_ways(worked_pipe) {
     // Any one roll may be the slip, and a mark can slip past its neighbors.
     turns = bends.flat_map(bend => plan.map(planned => (bend.roll - planned.roll).floor_mod(360)))
     for turn in Set.of(turns) {
@@ -52,11 +53,11 @@ fn is_one_slip(made: Bend, planned: Bend) -> Bool {
     or planned == Bend { ..made, pull: planned.pull }
 }
 
-// All of these bends, with those of the example's that are still to come. Bends are made in any
+// All of these bends, with those of the worked pipe's that are still to come. Bends are made in any
 // order, so each stands for the planned one that's nearest to it.
-pub fn completions(bends: List<Bend>, example: Pipe) -> List<List<Bend>> {
-  if bends.is_empty() or bends.size >= example.bends.size { return [] }
-  both_ways(example).map(plan => {
+pub fn completions(bends: List<Bend>, worked_pipe: Pipe) -> List<List<Bend>> {
+  if bends.is_empty() or bends.size >= worked_pipe.bends.size { return [] }
+  both_ways(worked_pipe).map(plan => {
     done = bends.map(bend => {
       plan.min_by(planned => (planned.mark - bend.mark).abs()) else panic("a plan has bends")
     })
@@ -67,18 +68,18 @@ pub fn completions(bends: List<Bend>, example: Pipe) -> List<List<Bend>> {
 }
 
 // A lone bend of any angle may be half of an offset, whose other half is equal and opposite.
-pub fn finished_offsets(bends: List<Bend>, example: Pipe) -> List<List<Bend>> {
+pub fn finished_offsets(bends: List<Bend>, worked_pipe: Pipe) -> List<List<Bend>> {
   [opposite] = rolled(bends, 180) else return []
-  List.filled_by(example.length, mark => bends + [Bend { ..opposite, mark }])
+  List.filled_by(worked_pipe.length, mark => bends + [Bend { ..opposite, mark }])
 }
 
 // Every way to leave out one bend, or to change one thing about it.
-pub fn single_changes(bends: List<Bend>, example: Pipe) -> List<List<Bend>> {
+pub fn single_changes(bends: List<Bend>, worked_pipe: Pipe) -> List<List<Bend>> {
   var proposals = List<List<Bend>>()
   for i, bend in bends {
     var others = copy bends
     _ = others.remove(i)
-    for changed in variations(bend, example.bends.get(i)?.lineup) {
+    for changed in variations(bend, worked_pipe.bends.get(i)?.lineup) {
       proposals.push(others + [changed])
     }
 
@@ -99,22 +100,23 @@ fn variations(bend: Bend, usual_lineup: Lineup?) -> List<Bend> {
   changed + nearby_marks(bend)
 }
 
-// The same bends, moved along together until they're centered where the example's are.
-pub fn slides(bends: List<Bend>, example: Pipe) -> List<List<Bend>> {
+// The same bends, moved along together until they're centered where the worked pipe's are.
+pub fn slides(bends: List<Bend>, worked_pipe: Pipe) -> List<List<Bend>> {
   if bends.is_empty() { return [] }
-  shifts = both_ways(example).map(plan => inches.nearest_sixteenth(middle(plan) - middle(bends)))
+  shifts =
+    both_ways(worked_pipe).map(plan => inches.nearest_sixteenth(middle(plan) - middle(bends)))
   shifts.sorted_by(shift => shift.abs()).map(shift => slid(bends, shift))
 }
 
 fn middle(bends: [Bend]) -> Int { (bends[0].start() + bends[bends.size - 1].end()) / 2 }
 
-// The first few bends that were made, followed by the rest of the example's. Those that keep the
-// most come first, and the last is the example itself.
-pub fn grafts(bends: List<Bend>, example: Pipe) -> List<List<Bend>> {
-  first_start = bends.first()?.start() else example.bends[0].start()
-  plans = both_ways(example).sorted_by(plan => (plan[0].start() - first_start).abs())
+// The first few bends that were made, followed by the rest of the worked pipe's. Those that keep
+// the most come first, and the last is the worked pipe itself.
+pub fn grafts(bends: List<Bend>, worked_pipe: Pipe) -> List<List<Bend>> {
+  first_start = bends.first()?.start() else worked_pipe.bends[0].start()
+  plans = both_ways(worked_pipe).sorted_by(plan => (plan[0].start() - first_start).abs())
   var proposals = List<List<Bend>>()
-  for kept in reverse 0..=min(bends.size, example.bends.size) {
+  for kept in reverse 0..=min(bends.size, worked_pipe.bends.size) {
     for plan in plans {
       // The rest can be spaced from the next bend that was made, from the last that's kept, or
       // from the red end.
@@ -127,7 +129,7 @@ pub fn grafts(bends: List<Bend>, example: Pipe) -> List<List<Bend>> {
     }
   }
 
-  proposals + [example.bends]
+  proposals + [worked_pipe.bends]
 }
 
 fn graft(bends: [Bend], kept: Int, plan: [Bend], shift: Int) -> List<Bend>? {
@@ -167,16 +169,16 @@ fn nearby_marks(bend: Bend) -> List<Bend> {
   moved
 }
 
-// The example, and the same shape as it would be bent by someone who began at the other box.
-fn both_ways(example: Pipe) -> List<List<Bend>> {
-  backward = example.bends.reversed().map(bend => Bend {
+// The worked pipe, and the same shape as it would be bent by someone who began at the other box.
+fn both_ways(worked_pipe: Pipe) -> List<List<Bend>> {
+  backward = worked_pipe.bends.reversed().map(bend => Bend {
     ..bend,
-    mark: example.length - bend.mark,
+    mark: worked_pipe.length - bend.mark,
     lineup: Lineup { ..bend.lineup, hook: if bend.lineup.hook == :red { :far } else { :red } },
     roll: (360 - bend.roll) % 360,
   })
 
-  [example.bends, backward]
+  [worked_pipe.bends, backward]
 }
 
 fn rolled(bends: [Bend], turn: Int) -> List<Bend> {

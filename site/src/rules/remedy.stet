@@ -9,14 +9,14 @@ import ./spinning
 import ./wall { Wall }
 
 pub type Remedy =
-  // More bends, further pulls and a cut can make it into the drawn pipe.
+  // More bends, further pulls and a cut can make it into the repaired pipe.
   | rework
   // They can't, but it passes just as it's bent if it's cut to this length.
   | saw(length: Sixteenths)
   | new_stick
 
-pub fn of(wall: Wall, made: Pipe, drawn: Pipe) -> Remedy {
-  claim (result == :rework) == not is_spoiled(made, drawn)
+pub fn of(wall: Wall, made: Pipe, repaired: Pipe) -> Remedy {
+  claim (result == :rework) == not is_spoiled(made, repaired)
 
   // When a cut is said to save the pipe, the saw makes that cut, and the pipe then passes.
   claim if result is :saw(length) { cutting.sawn(made, length) is not none }
@@ -24,8 +24,8 @@ pub fn of(wall: Wall, made: Pipe, drawn: Pipe) -> Remedy {
     if fitting.passes(wall, piece) returns passes { passes }
   }
 
-  if not is_spoiled(made, drawn) { return :rework }
-  if is_saved_at(wall, made, drawn.length) { return :saw(drawn.length) }
+  if not is_spoiled(made, repaired) { return :rework }
+  if is_saved_at(wall, made, repaired.length) { return :saw(repaired.length) }
   lengths = cutting.spanning_lengths(wall, made).filter(length => is_saved_at(wall, made, length))
   if lengths.is_empty() { :new_stick } else { :saw(lengths[lengths.size / 2]) }
 }

@@ -12,35 +12,36 @@ import ./shape { Shape }
 import ./spinning
 import ./wall { Wall }
 
+// The repaired pipe, which the debrief shows as one that would pass, and how it's held.
 pub data Repair { pipe: Pipe, seating: Seating }
 
 pub fn Repair.works_on(self, wall: Wall) -> Bool {
   @pipe.total_degrees() <= wall.allowance and fitting.fits(wall, Shape(@pipe), @seating)
 }
 
-// Putting a slip back to the job's example comes before making up for it somewhere else, and so
+// Putting a slip back to the worked pipe comes before making up for it somewhere else, and so
 // does finishing a pipe that's only begun. For any other pipe, smaller changes are tried first, and
-// only the last resort swaps its bends for the example's.
+// only the last resort swaps its bends for the worked pipe's.
 pub fn nearest(sheet: Sheet, pipe: Pipe) -> Repair? {
   claim if result is some(repair) { repair.works_on(sheet.wall) }
-  claim if fitting.passes(sheet.wall, sheet.example) { result is not none }
+  claim if fitting.passes(sheet.wall, sheet.worked_pipe) { result is not none }
 
   best_of(sheet.wall, pipe, [pipe.bends])
-    else cut_to_suit(sheet.wall, pipe, proposals.angles_put_back(pipe.bends, sheet.example))
-    else best_of(sheet.wall, pipe, proposals.one_slip_undone(pipe.bends, sheet.example))
-    else best_of(sheet.wall, pipe, proposals.completions(pipe.bends, sheet.example))
-    else best_of(sheet.wall, pipe, proposals.finished_offsets(pipe.bends, sheet.example))
-    else best_of(sheet.wall, pipe, proposals.single_changes(pipe.bends, sheet.example))
-    else first_of(sheet.wall, pipe, proposals.slides(pipe.bends, sheet.example))
-    else first_of(sheet.wall, pipe, proposals.grafts(pipe.bends, sheet.example))
+    else cut_to_suit(sheet.wall, pipe, proposals.angles_put_back(pipe.bends, sheet.worked_pipe))
+    else best_of(sheet.wall, pipe, proposals.one_slip_undone(pipe.bends, sheet.worked_pipe))
+    else best_of(sheet.wall, pipe, proposals.completions(pipe.bends, sheet.worked_pipe))
+    else best_of(sheet.wall, pipe, proposals.finished_offsets(pipe.bends, sheet.worked_pipe))
+    else best_of(sheet.wall, pipe, proposals.single_changes(pipe.bends, sheet.worked_pipe))
+    else first_of(sheet.wall, pipe, proposals.slides(pipe.bends, sheet.worked_pipe))
+    else first_of(sheet.wall, pipe, proposals.grafts(pipe.bends, sheet.worked_pipe))
     else as_worked(sheet)
 }
 
-// The example just as it is. Aiming can miss a pipe that passes, but the fitting can't.
+// The worked pipe just as it is. Aiming can miss a pipe that passes, but the fitting can't.
 fn as_worked(sheet: Sheet) -> Repair? {
-  if sheet.example.total_degrees() > sheet.wall.allowance { return none }
-  seating = try fitting.find_seating(sheet.wall, Shape(sheet.example))
-  Repair { pipe: sheet.example, seating }
+  if sheet.worked_pipe.total_degrees() > sheet.wall.allowance { return none }
+  seating = try fitting.tidiest_seating(sheet.wall, Shape(sheet.worked_pipe))
+  Repair { pipe: sheet.worked_pipe, seating }
 }
 
 // The first proposal that passes.

@@ -13,12 +13,13 @@ pub fn passing_seating(wall: Wall, pipe: Pipe) -> Seating? {
   }
 
   bent = Shape(pipe)
-  seating = try find_seating(wall, bent)
+  seating = try first_seating(wall, bent)
   passes = pipe.total_degrees() <= wall.allowance and fitting.fits(wall, bent, seating)
   if passes { seating } else { none }
 }
 
-pub fn find_seating(wall: Wall, bent: Shape) -> Seating? {
+// The first way found that the shape reaches and clears, which may not be the tidiest.
+pub fn first_seating(wall: Wall, bent: Shape) -> Seating? {
   claim if result is some(found) and fitting.fits(wall, bent, found) returns fits { fits }
 
   for end in bender.End.all {

@@ -52,27 +52,27 @@ pub fn run(sheet: Sheet, pipe: Pipe) -> Trial {
   }
 
   // Every failed pipe gets a debrief, on a job whose worked answer passes.
-  claim if fitting.passes(sheet.wall, sheet.example) {
+  claim if fitting.passes(sheet.wall, sheet.worked_pipe) {
     result.passes() or result.debrief is not none
   }
 
   bent = Shape(pipe)
-  fitted = fitting.find_seating(sheet.wall, bent)
+  fitted = fitting.tidiest_seating(sheet.wall, bent)
   is_within_allowance = pipe.total_degrees() <= sheet.wall.allowance
-  repaired = if fitted is not none and is_within_allowance {
+  nearest = if fitted is not none and is_within_allowance {
     none
   } else {
     repair.nearest(sheet, pipe)
   }
 
-  meant = repaired?.seating else Seating { end: :red, side: :left, spin: 0 }
+  meant = nearest?.seating else Seating { end: :red, side: :left, spin: 0 }
   seating = fitted else hold(sheet.wall, bent, meant)
   Trial {
     seating,
     arrival: fitting.arrival(sheet.wall, bent, seating),
     collisions: collisions(sheet.wall, bent, seating),
     is_within_allowance,
-    debrief: repaired.map(it => Debrief {
+    debrief: nearest.map(it => Debrief {
       fault: debrief.first_fault(pipe, it.pipe),
       repair: it,
       remedy: remedy.of(sheet.wall, pipe, it.pipe),

@@ -11,13 +11,13 @@ import ./likeness
 
 const on_star = Lineup { symbol: :star, hook: :far }
 
-// The debrief's headline, and the pipe that it draws.
+// The debrief's headline, and its repaired pipe.
 fn told(job: Job, pipe: Pipe) -> (Text, Pipe) {
   found = run(job.sheet(1), pipe).debrief else panic("there's no debrief")
   (advice.of(found, pipe).headline, found.repair.pipe)
 }
 
-fn answer(job: Job) -> Pipe { job.sheet(1).example }
+fn answer(job: Job) -> Pipe { job.sheet(1).worked_pipe }
 
 test "a back-to-back with its take-up forgotten is blamed on mark 1" {
   made = piece([bend("16 3/8", 93), bend("54 7/16", 93, lineup: on_star)], cut: "64")
@@ -25,7 +25,7 @@ test "a back-to-back with its take-up forgotten is blamed on mark 1" {
     == (`Mark 1 is 5" too far from the red end.`, answer(:back_to_back))
 }
 
-test "a home run with its first hook turned round is blamed on that lineup" {
+test "a home run with its first hook to the far end is blamed on that lineup" {
   var bends = answer(:home_run).bends
   bends[0].lineup.hook = :far
   expect told(:home_run, piece(bends, cut: "77 1/8"))
@@ -63,9 +63,9 @@ test "a mark that slipped past the next bend is blamed, and not the bend that it
 
 test "an offset of 45s is mended as an offset of 45s" {
   made = piece([bend("10", 47), bend("22", 47, roll: 180)], cut: "56 1/4")
-  (headline, drawn) = told(:offset, made)
+  (headline, repaired) = told(:offset, made)
   expect headline.starts_with("Mark 2 is") and headline.ends_with("too far from the red end.")
-  expect drawn.bends == [made.bends[0], Bend { ..made.bends[1], mark: drawn.bends[1].mark }]
+  expect repaired.bends == [made.bends[0], Bend { ..made.bends[1], mark: repaired.bends[1].mark }]
 }
 
 test "a back-to-back with its springback forgotten is blamed on bend 1, and both pulls are mended" {
@@ -94,15 +94,15 @@ test "a bend that's left out of the middle is missing, and the good one after it
 test "a saddle that's tried partway through its worked answer only has bends missing" {
   bends = answer(:saddle).bends
   made = each(piece([bends[1]]), piece([bends[1], bends[0]]))
-  (headline, drawn) = told(:saddle, made)
+  (headline, repaired) = told(:saddle, made)
   expect headline == "A bend is missing."
-  expect drawn.bends == bends
+  expect repaired.bends == bends
 }
 
-test "the first half of an offset of 45s isn't blamed for differing from the example's 30" {
-  (headline, drawn) = told(:offset, piece([bend("10", 47)]))
+test "the first half of an offset of 45s isn't blamed for differing from the worked pipe's 30" {
+  (headline, repaired) = told(:offset, piece([bend("10", 47)]))
   expect headline == "A bend is missing."
-  expect drawn.bends.map(it => it.pull) == [47, 47]
+  expect repaired.bends.map(it => it.pull) == [47, 47]
 }
 
 test "a stray bend isn't told to move onto a good one" {
@@ -128,7 +128,7 @@ test "a pipe gets a debrief even if aiming can't seat the worked answer" {
     wall.block(:duct, (32.5, 33.5), (0.0, 40.0), 1.0),
     wall.block(:panel, (32.5, 33.5), (0.0, 20.5), 8.0),
   ]
-  expect run(sheet, Pipe()).debrief?.repair.pipe == sheet.example
+  expect run(sheet, Pipe()).debrief?.repair.pipe == sheet.worked_pipe
 }
 
 // A worked answer with some bends skipped, some that slipped and some strays, cut to any length.
@@ -152,9 +152,9 @@ fn botched(edit rng: Rng, job: Job, number: WallNumber) -> Pipe {
   pipe
 }
 
-// Works on a pipe at the bench until it's the drawn one, if the bench allows that.
-fn reworked(take pipe: Pipe, drawn: Pipe) -> Pipe? {
-  for wanted in drawn.bends {
+// Works on a pipe at the bench until it's the repaired one, if the bench allows that.
+fn reworked(take pipe: Pipe, repaired: Pipe) -> Pipe? {
+  for wanted in repaired.bends {
     if pipe.bends.has(wanted) { continue }
     if not pipe.marks.has(wanted.mark) {
       pipe.add_mark(wanted.mark) catch _ { return none }
@@ -163,28 +163,28 @@ fn reworked(take pipe: Pipe, drawn: Pipe) -> Pipe? {
     pipe.bend(wanted) catch _ { return none }
   }
 
-  if pipe.length != drawn.length {
-    pipe.cut(drawn.length) catch _ { return none }
+  if pipe.length != repaired.length {
+    pipe.cut(repaired.length) catch _ { return none }
   }
 
-  if pipe.bends == drawn.bends { pipe } else { none }
+  if pipe.bends == repaired.bends { pipe } else { none }
 }
 
-// Makes the drawn pipe as the debrief's card says to, which is on a new stick only if need be.
-fn follow_debrief(made: Pipe, drawn: Pipe) -> Pipe {
-  saved = reworked(made, drawn)
-  expect remedy.is_spoiled(made, drawn) == (saved is none)
-  good_bends = made.bends[..likeness.shared_count(made.bends, drawn.bends)]
-  saved else reworked(piece(good_bends), drawn) else panic("the drawn pipe can't be made")
+// Makes the repaired pipe as the debrief's card says to, which is on a new stick only if need be.
+fn follow_debrief(made: Pipe, repaired: Pipe) -> Pipe {
+  saved = reworked(made, repaired)
+  expect remedy.is_spoiled(made, repaired) == (saved is none)
+  good_bends = made.bends[..likeness.shared_count(made.bends, repaired.bends)]
+  saved else reworked(piece(good_bends), repaired) else panic("the repaired pipe can't be made")
 }
 
 fn expect_sound_debrief(sheet: Sheet, made: Pipe) {
   tried = run(sheet, made)
   expect tried.passes() == (tried.debrief is none)
   found = tried.debrief else return
-  drawn = found.repair.pipe
-  expect model.judge(sheet.wall, follow_debrief(made, drawn), lenient) == :passes
-  if made.bends.all(it => it.roll % 5 == 0) { expect drawn.bends.all(it => it.roll % 5 == 0) }
+  repaired = found.repair.pipe
+  expect model.judge(sheet.wall, follow_debrief(made, repaired), lenient) == :passes
+  if made.bends.all(it => it.roll % 5 == 0) { expect repaired.bends.all(it => it.roll % 5 == 0) }
 
   // Pulls of 35° and 36° keep the same angle, and nobody should hear that they're 0° under.
   if found.fault is :wrong(:angle, pulled, wanted) { expect pulled.degrees() != wanted.degrees() }
@@ -254,7 +254,7 @@ fn rerouted(edit rng: Rng, job: Job, number: WallNumber) -> Pipe {
   }
 
   var pipe = Pipe.with_bends(bends) else Pipe()
-  pipe.cut(job.sheet(number).example.length + 2 * stretch) catch _ {}
+  pipe.cut(job.sheet(number).worked_pipe.length + 2 * stretch) catch _ {}
   pipe
 }
 
@@ -270,22 +270,27 @@ fn modelled_ways(job_wall: Wall, made: Pipe) -> List<Seating> {
 fn expect_held_fairly(sheet: Sheet, made: Pipe) {
   (tried, ways) = (run(sheet, made), modelled_ways(sheet.wall, made))
   found = tried.debrief else return
-  drawn = found.repair
+  nearest = found.repair
   is_told = advice.of(found, made).details.any(detail => detail.contains("turned round"))
   if not tried.arrival.reaches() {
-    expect ways.size == 0 and tried.seating == drawn.seating and not is_told
+    expect ways.size == 0 and tried.seating == nearest.seating and not is_told
     return
   }
 
   red_end = fitting.placement(sheet.wall, Shape(made), tried.seating).at
-  drawn_red_end = fitting.placement(sheet.wall, Shape(drawn.pipe), drawn.seating).at
-  expect is_told == ((red_end - drawn_red_end).length() > 2.0)
+  repaired_red_end = fitting.placement(sheet.wall, Shape(nearest.pipe), nearest.seating).at
+  expect is_told == ((red_end - repaired_red_end).length() > 2.0)
   if tried.collisions.is_empty() { return }
-  if model.reaches(sheet.wall, model.walk(made, drawn.seating.end), drawn.seating, model.strict) {
-    expect tried.seating == drawn.seating
+  if model.reaches(
+    sheet.wall,
+    model.walk(made, nearest.seating.end),
+    nearest.seating,
+    model.strict,
+  ) {
+    expect tried.seating == nearest.seating
   }
 
-  if tried.seating != drawn.seating and tried.collisions.any(hit => hit.kind is :wall | :floor) {
+  if tried.seating != nearest.seating and tried.collisions.any(hit => hit.kind is :wall | :floor) {
     (bare, lines) =
       (Wall { ..sheet.wall, fixtures: [] }, bender.End.all.map(end => model.walk(made, end)))
     expect not ways.any(way => model.is_clear(bare, lines[Int(way.end)], way, model.strict))
@@ -328,24 +333,28 @@ fn roughly_bent(edit rng: Rng, job: Job, number: WallNumber) -> Pipe {
 
   var pipe = piece(bends)
   if rng.chance(0.5) {
-    pipe.cut(job.sheet(number).example.length + rng.between(-8, 24))
+    pipe.cut(job.sheet(number).worked_pipe.length + rng.between(-8, 24))
   }
 
   pipe
 }
 
-// A pipe that can't be made into the drawn one is told of the drawn length if that saves it, or
-// else of the middle one that does. It's scrap only if there's none.
+// A pipe that can't be made into the repaired one is told of the repaired length if that saves it,
+// or else of the middle one that does. It's scrap only if there's none.
 fn expect_right_remedy(job_wall: Wall, made: Pipe, found: Debrief) {
-  drawn = found.repair.pipe
-  expect (found.remedy == :rework) == (reworked(made, drawn) is not none)
+  repaired = found.repair.pipe
+  expect (found.remedy == :rework) == (reworked(made, repaired) is not none)
   if found.remedy == :rework { return }
   lengths = saving_cuts(job_wall, made)
   expect (found.remedy == :new_stick) == lengths.is_empty()
   :saw(told) = found.remedy else return
   (shorter, longer) = (lengths.count(it => it < told), lengths.count(it => it > told))
   expect lengths.has(told)
-  expect if lengths.has(drawn.length) { told == drawn.length } else { shorter - longer is 0 | 1 }
+  expect if lengths.has(repaired.length) {
+    told == repaired.length
+  } else {
+    shorter - longer is 0 | 1
+  }
 }
 
 test "no pipe that a cut alone would save is offered a new stick" (
@@ -369,7 +378,7 @@ test "a stub that's cut too short to be pulled further is kept if a cut scrapes 
   expect_right_remedy(Job.stub.sheet(1).wall, made, found)
 }
 
-test "a stub that's 3° over passes at 14 lengths, and not at the drawn one" {
+test "a stub that's 3° over passes at 14 lengths, and not at the repaired one" {
   expect saving_cuts(Job.stub.sheet(1).wall, piece([bend("7 3/8", 96)]))
     == List.filled_by(14, i => length("46 1/4") + i)
 }

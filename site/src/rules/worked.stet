@@ -9,7 +9,7 @@ import ./inches { to_sixteenths }
 import ./pipe { Pipe }
 
 // The words, and the pipe that they describe.
-pub data Answer { working: List<Text>, example: Pipe }
+pub data Answer { working: List<Text>, worked_pipe: Pipe }
 
 pub fn stub(down: F64, across: F64) -> Answer {
   first = stub_of(down)
@@ -20,7 +20,7 @@ pub fn stub(down: F64, across: F64) -> Answer {
       "Arrow on the mark, hook toward the red end, rolled to 0°. Pull to 93° to keep 90°.",
       "Cut to {show(down)} + {show(across)} - 2\" = {show(cut)}.",
     ],
-    example: example([bend(first.mark, 90)], cut),
+    worked_pipe: bent_and_cut([bend(first.mark, 90)], cut),
   }
 }
 
@@ -34,7 +34,7 @@ pub fn offset(rise: F64, across: F64, to_heater: F64) -> Answer {
       "Arrow on each mark, hook toward the red end, and pull to 31°. Roll to 0° for the first, and to 180° for the second.",
       "Cut to {show(across)} + {count(rise)} × 1/4\" = {show(cut)}.",
     ],
-    example: example([bend(first, 30), bend(second, 30, roll: 180)], cut),
+    worked_pipe: bent_and_cut([bend(first, 30), bend(second, 30, roll: 180)], cut),
   }
 }
 
@@ -51,7 +51,7 @@ pub fn back_to_back(up: F64, across: F64, up_to_window: F64) -> Answer {
       "Mark {show(across)} + 3/4\" = {show(width)} from the back of the 90, which is {show(second)} from the red end. Star, hook toward the far end, roll to 0°, and pull to 93°.",
       "The last leg is {show(height)} - {show(up)} = {show(last_leg)}. Cut to {show(height)} + {show(across)} + {show(last_leg)} - 2 × 2\" = {show(cut)}.",
     ],
-    example: example([bend(first.mark, 90), bend(second, 90, lineup: on_star)], cut),
+    worked_pipe: bent_and_cut([bend(first.mark, 90), bend(second, 90, lineup: on_star)], cut),
   }
 }
 
@@ -65,7 +65,7 @@ pub fn saddle(across: F64, to_drain: F64, out: F64) -> Answer {
       "Mark 2 1/2 × {show(hop.rise)} = {show(hop.spread)} to each side. Roll to 180° and pull to 24° on the arrow: {hop.outer_marks(center)}.",
       "Cut to {show(across)} + {count(hop.rise)} × 3/8\" = {show(cut)}.",
     ],
-    example: example(hop.bends(center, roll: 0), cut),
+    worked_pipe: bent_and_cut(hop.bends(center, roll: 0), cut),
   }
 }
 
@@ -84,7 +84,7 @@ pub fn wide_saddle(across: F64, to_duct: F64, width: F64, out: F64) -> Answer {
       "Pull each to 31° on the arrow, hook toward the red end, rolled to 0°, 180°, 180° and 0°.",
       "Each offset shrinks {count(rise)} × 1/4\" = {show(shrink)}. Cut to {show(across)} + 2 × {show(shrink)} = {show(cut)}.",
     ],
-    example: example(
+    worked_pipe: bent_and_cut(
       [bend(first, 30), bend(second, 30, roll: 180), bend(third, 30, roll: 180), bend(fourth, 30)],
       cut,
     ),
@@ -102,7 +102,7 @@ pub fn kick(down: F64, across: F64, out: F64) -> Answer {
       "From the back of the 90, mark 3/8\" + 2 × {show(out)} - 1 1/4\" = {show(from_back)}, which is {show(second)} from the red end. Roll to 90° and pull to 31° on the arrow, hook toward the red end.",
       "Cut to {show(down)} + {show(across)} - 2\" + {count(out)} × 1/4\" = {show(cut)}.",
     ],
-    example: example([bend(first.mark, 90), bend(second, 30, roll: 90)], cut),
+    worked_pipe: bent_and_cut([bend(first.mark, 90), bend(second, 30, roll: 90)], cut),
   }
 }
 
@@ -119,7 +119,7 @@ pub fn rolling_offset(up: F64, across: F64, out: F64, to_column: F64) -> Answer 
       "Pull each to 47° on the arrow, hook toward the red end. Roll to 0° for the first, and to 180° for the second.",
       "Cut to {show(across)} + {count(rise)} × 3/8\" = {show(cut)}.",
     ],
-    example: example([bend(first, 45), bend(second, 45, roll: 180)], cut),
+    worked_pipe: bent_and_cut([bend(first, 45), bend(second, 45, roll: 180)], cut),
   }
 }
 
@@ -138,7 +138,7 @@ pub fn home_run(down: F64, across: F64, down_to_panel: F64, to_drain: F64, out: 
       "The saddle shrinks {count(hop.rise)} × 3/8\" = {show(hop.shrink)}. Mark {show(across)} + 3/4\" + {show(hop.shrink)} from the back of the 90, at {show(last)}. Star, hook toward the far end, roll to 0°, 93°.",
       "The last leg is {show(drop)} - {show(down)} = {show(last_leg)}. Cut to {show(drop)} + {show(across)} + {show(last_leg)} - 2 × 2\" + {show(hop.shrink)} = {show(cut)}.",
     ],
-    example: example(
+    worked_pipe: bent_and_cut(
       [bend(first.mark, 90)] + hop.bends(center, roll: 90) + [bend(last, 90, lineup: on_star)],
       cut,
     ),
@@ -183,7 +183,7 @@ fn Saddle.outer_marks(self, center: F64) -> Text {
 
 fn Saddle.bends(self, center: F64, roll: Roll) -> List<Bend> {
   [
-    bend(center - @spread, 23, roll: roll + 180, lineup: turned_round),
+    bend(center - @spread, 23, roll: roll + 180, lineup: hook_to_far_end),
     bend(center, 46, roll: roll, lineup: on_notch),
     bend(center + @spread, 23, roll: roll + 180),
   ]
@@ -197,7 +197,7 @@ fn show(figure: F64) -> Text { inches.show(to_sixteenths(figure)) }
 // A number of inches, for a rule that adds so much for each.
 fn count(figure: F64) -> Text { show(figure).replace("\"", "") }
 
-const turned_round = Lineup { hook: :far }
+const hook_to_far_end = Lineup { hook: :far }
 const on_notch = Lineup { symbol: :notch }
 const on_star = Lineup { symbol: :star, hook: :far }
 
@@ -205,8 +205,8 @@ fn bend(mark: F64, degrees: Int, roll: Roll = 0, lineup: Lineup = Lineup {}) -> 
   Bend { mark: to_sixteenths(mark), lineup, roll, pull: bender.pull_for(degrees) }
 }
 
-fn example(bends: [Bend], cut: F64) -> Pipe {
-  var pipe = Pipe.with_bends(bends) else panic("a job's example can't be bent")
-  pipe.cut(to_sixteenths(cut)) catch _ { panic("a job's example can't be cut") }
+fn bent_and_cut(bends: [Bend], cut: F64) -> Pipe {
+  var pipe = Pipe.with_bends(bends) else panic("a worked pipe can't be bent")
+  pipe.cut(to_sixteenths(cut)) catch _ { panic("a worked pipe can't be cut") }
   pipe
 }
