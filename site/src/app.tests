@@ -1,6 +1,6 @@
 import test_tabs { css, open_tab }
 
-import ./panels/steps { bend, cut, loose_fractions, mark, open_bench }
+import ./panels/steps { bend, cut, loose_fractions, mark, open_bench, run_tape, sum, tally }
 import ./rules/jobs { Job }
 import ./rules/tape
 
@@ -21,12 +21,12 @@ test "passes and scrap are counted once, and remembered" {
   tab.click("Trial fit")
   tab.click("Start a new stick")
   tab.click("Scrap it")
-  expect tab.texts(css(".tally")) == ["0 of 8 jobs passed · 0 walls unaided · 1 stick scrapped"]
+  expect tally(tab) == "0 of 8 jobs passed · 0 walls unaided · 1 stick scrapped"
   bend(tab, "7 3/8", 93)
   cut(tab, "46")
   for name in ["Trial fit", "Mark & bend", "Trial fit", "Next job: Offset"] { tab.click(name) }
   tab.reload()
-  expect tab.texts(css(".tally")) == ["1 of 8 jobs passed · 0 walls unaided · 1 stick scrapped"]
+  expect tally(tab) == "1 of 8 jobs passed · 0 walls unaided · 1 stick scrapped"
   expect tab.is_visible("Stub-up, passed") and tab.is_visible("Job 2: Offset")
 }
 
@@ -79,19 +79,10 @@ test "the last job passes when it's done as its worked answer says" {
   set_time_limit(120s)
   tab = open_bench("The home run")
   bend(tab, "11 3/8", 93)
-  for (distance, symbol, hook, roll, pull) in [
-    ("40 5/8", "Notch", "Red end", "90", 48),
-    ("33 1/8", "Arrow", "Far end", "270", 24),
-    ("48 1/8", "Arrow", "Red end", "270", 24),
-    ("67 9/16", "Star", "Far end", "0", 93),
-  ] {
-    mark(tab, distance)
-    tab.click(symbol)
-    tab.click(hook)
-    tab.type("Roll", roll)
-    steps.pull(tab, pull)
-  }
-
+  bend(tab, "40 5/8", 48, roll: 90, lineup: ["Notch", "Red end"])
+  bend(tab, "33 1/8", 24, roll: 270, lineup: ["Arrow", "Far end"])
+  bend(tab, "48 1/8", 24, roll: 270, lineup: ["Arrow", "Red end"])
+  bend(tab, "67 9/16", 93, lineup: ["Star", "Far end"])
   cut(tab, "77 1/8")
   tab.click("Trial fit")
   expect tab.is_visible("It passes.") and tab.has_text(css(".findings"), "Bends total 272°")
@@ -111,10 +102,10 @@ test "a saved pipe whose curve runs off its end is set aside" {
   tab.store(:local, "walls", (tab.stored(:local, "walls") else "").replace("640", "160"))
 
   // An open tab keeps the last pipe that it could read, and a fresh one starts over.
-  expect steps.sum(tab).ends_with(`= 40"`)
+  expect sum(tab).ends_with(`= 40"`)
   tab.reload()
   tab.click("Mark & bend")
-  expect steps.sum(tab) == `120" straight = 120"`
+  expect sum(tab) == `120" straight = 120"`
 }
 
 test "a save that's cut short is set aside without a notice" {
@@ -125,7 +116,7 @@ test "a save that's cut short is set aside without a notice" {
   tab.reload()
   expect tab.screen() == open_tab("/", browser: "another").screen()
   tab.click("Mark & bend")
-  expect steps.sum(tab) == `120" straight = 120"`
+  expect sum(tab) == `120" straight = 120"`
 }
 
 test "no length can be split between lines, at any step of any job" {
@@ -134,8 +125,7 @@ test "no length can be split between lines, at any step of any job" {
   job = each(Job.all)
   tab.click(job.title)
   for landmark in tape.landmarks(job.sheet(1))[1..] {
-    tab.click("Tape at the {job.sheet(1).wall.left.name}")
-    tab.click("Tape at the {landmark.name}")
+    run_tape(tab, job.sheet(1).wall.left.name, landmark.name)
   }
 
   tab.click("Show me the numbers")

@@ -1,34 +1,23 @@
 // Choosing walls and passing them, as a person does it on the page.
-import json
-import test_tabs { BrowserTab, css, open_blank_tab, open_tab }
+import test_tabs { BrowserTab, css, open_tab }
 import ./app
-import ./panels/steps { bend, cut, mark, sum, tally }
+import ./panels/steps {
+  bend, charted, clean, cut, fresh_wall, helped, mark, numbers, open_bench, open_saved, open_stored,
+  open_wall, passed, passed_unaided, readings, run_tape, sum, tally, try_stub, wall_shown,
+}
 import ./rules/apprentice
 import ./rules/inches
 import ./rules/jobs { Job }
-import ./rules/logbook { Logbook }
-import ./rules/progress { Entry, Progress, WallId }
+import ./rules/progress { Entry, WallId }
 
 with test_tabs
 
 // The page wrote this when each job had one wall.
 const old_save = `{"jobs":[["stub",{"pipe":{"length":736,"marks":[118],"bends":[{"mark":118,"lineup":{"symbol":"arrow","hook":"red"},"roll":0,"pull":93}]},"spans":[],"has_passed":true}],["offset",{"pipe":{"length":1920,"marks":[144],"bends":[]},"spans":[{"from":0,"to":1}],"has_passed":false}]],"scrapped":2}`
 
-fn open_old_save() -> BrowserTab {
-  tab = open_blank_tab()
-  tab.store(:local, "logbook", old_save)
-  tab.visit("/")
-  tab
-}
-
-const clean = "This wall can still be passed unaided. Opening its numbers, or a failed trial's debrief, would end that."
-const helped = "This wall has had help, so it can no longer be passed unaided."
-const passed = "This wall has been passed, but not unaided."
-const passed_unaided = "This wall has been passed unaided."
-
 test "work from before there were a hundred walls is kept, also once new work is saved" {
   set_time_limit(120s)
-  tab = open_old_save()
+  tab = open_stored("logbook", old_save)
   tab.click("Kicked 90")
   tab.click("Mark & bend")
   mark(tab, "10")
@@ -39,35 +28,20 @@ test "work from before there were a hundred walls is kept, also once new work is
   expect tab.is_visible(`Mark 1 at 7 3/8"`) and sum(tab).ends_with(`= 46"`)
   expect tab.is_visible(passed)
   tab.click("Offset")
-  expect tab.texts(css(".measurements dd")) == [`6" up, 54" across`]
+  expect readings(tab) == [`6" up, 54" across`]
   tab.click("Mark & bend")
   expect tab.is_visible(`Mark 1 at 9"`) and tab.is_visible(helped)
   tab.click("Back-to-back")
   expect tab.is_visible(clean)
 }
 
-fn wall_shown(tab: BrowserTab) -> Text { tab.texts(css(".wall-number")).join("") }
-
-fn fresh_wall(tab: BrowserTab) { tab.click(css(".wall-bar button", text: "Fresh wall")) }
-
-fn tape_between(tab: BrowserTab, from: Str, to: Str) -> List<Text> {
-  for name in [from, to] { tab.click("Tape at the {name}") }
-  tab.texts(css(".measurements dd"))
-}
-
-fn make_stub(tab: BrowserTab, at: Str, pull: Int, length: Str) {
-  tab.click("Mark & bend")
-  bend(tab, at, pull)
-  cut(tab, length)
-  tab.click("Trial fit")
-}
-
 test "a pass offers a fresh wall, which opens bare at Measure, and the same pipe fails there" {
   set_time_limit(120s)
   tab = open_tab("/")
-  expect tape_between(tab, "switch box", "outlet box") == [`12" down, 36" across`]
+  run_tape(tab, "switch box", "outlet box")
+  expect readings(tab) == [`12" down, 36" across`]
   route = tab.attribute(css(".route"), "points")
-  make_stub(tab, "7 3/8", 93, "46")
+  try_stub(tab, "7 3/8", 93, "46")
   expect tab.is_visible("It passes.") and wall_shown(tab) == "Wall 1"
   tab.click(css(".stage button", text: "Fresh wall"))
   expect wall_shown(tab) == "Wall 2" and tab.is_visible("Measure the wall")
@@ -76,7 +50,7 @@ test "a pass offers a fresh wall, which opens bare at Measure, and the same pipe
   expect sum(tab) == `120" straight = 120"`
     and tab.is_disabled("Undo")
     and wall_shown(tab) == "Wall 2"
-  make_stub(tab, "7 3/8", 93, "46")
+  try_stub(tab, "7 3/8", 93, "46")
   expect tab.is_visible("It doesn't pass yet.")
   expect tab.count(css(".stage button", text: "Fresh wall")) == 0
 }
@@ -93,36 +67,14 @@ test "each tab keeps its own wall for each job, through a reload" {
   expect wall_shown(first) == "Wall 3"
 }
 
-fn open_saved(saved: Progress) -> BrowserTab {
-  tab = open_blank_tab()
-  tab.store(:local, "walls", json.encode(saved))
-  tab.visit("/")
-  tab
-}
-
 test "with no other untouched wall, Fresh wall says so and changes nothing" {
-  var saved = Progress(Logbook {})
-  for number in 2..=100 { saved.enter(WallId { job: :stub, number }, :help) }
-  tab = open_saved(saved)
+  tab = open_saved(List.filled_by(99, i => (WallId { job: :stub, number: i + 2 }, Entry.help)))
   tab.click("Mark & bend")
   if each(false, true) { mark(tab, "10") }
   could_undo = not tab.is_disabled("Undo")
   fresh_wall(tab)
   expect tab.is_visible("This job has no other untouched wall.") and wall_shown(tab) == "Wall 1"
   expect tab.is_visible("Try it on the wall") and tab.is_disabled("Undo") != could_undo
-}
-
-fn open_wall(tab: BrowserTab, number: Int) {
-  tab.click("Chart of walls")
-  tab.click(css("#wall-{number}"))
-}
-
-// The numbers of the walls that the chart gives this standing.
-fn charted(tab: BrowserTab, standing: Str) -> List<Text> {
-  tab.click("Chart of walls")
-  numbers = tab.texts(css(".walls [aria-label$=\", {standing}\"]"))
-  tab.click("Close")
-  numbers
 }
 
 test "Fresh wall goes round past begun walls, and changing walls loses nothing" {
@@ -133,7 +85,8 @@ test "Fresh wall goes round past begun walls, and changing walls loses nothing" 
   tab.click("Mark & bend")
   mark(tab, "10")
   open_wall(tab, 1)
-  expect tape_between(tab, "outlet box", "thermostat box") == [`6" up, 54" across`]
+  run_tape(tab, "outlet box", "thermostat box")
+  expect readings(tab) == [`6" up, 54" across`]
   open_wall(tab, 2)
   open_wall(tab, 99)
   for name in ["Wall 2", "Wall 3"] {
@@ -167,7 +120,7 @@ test "Next job opens the wall that was last open there, and the last job has no 
   tab.click("Offset")
   open_wall(tab, 12)
   tab.click("Stub-up")
-  make_stub(tab, "7 3/8", 93, "46")
+  try_stub(tab, "7 3/8", 93, "46")
   tab.click("Next job: Offset")
   expect tab.is_visible("Job 2: Offset") and wall_shown(tab) == "Wall 12"
   expect tab.is_visible("Measure the wall")
@@ -175,11 +128,9 @@ test "Next job opens the wall that was last open there, and the last job has no 
   for name in ["The home run", "Mark & bend", "Show me the numbers"] { tab.click(name) }
   orders = apprentice.read(:home_run, numbers(tab))
   for order in orders.bends {
-    mark(tab, inches.show(order.mark))
-    tab.click(order.lineup.symbol.label)
-    tab.click(if order.lineup.hook == :red { "Red end" } else { "Far end" })
-    tab.type("Roll", "{order.roll}")
-    steps.pull(tab, order.pull)
+    hook = if order.lineup.hook == :red { "Red end" } else { "Far end" }
+    lineup = [order.lineup.symbol.label, hook]
+    bend(tab, inches.show(order.mark), order.pull, roll: order.roll, lineup: lineup)
   }
 
   cut(tab, inches.show(orders.cut))
@@ -210,12 +161,8 @@ test "the chart works from the keyboard" {
 }
 
 test "the chart gives each standing its own sign, and fits a window of 320 pixels" {
-  var saved = Progress(Logbook {})
-  for (number, entry) in [(98, Entry.help), (99, :help), (99, :pass), (100, :pass)] {
-    saved.enter(WallId { job: :stub, number }, entry)
-  }
-
-  tab = open_saved(saved)
+  history = [(98, Entry.help), (99, :help), (99, :pass), (100, :pass)]
+  tab = open_saved(history.map(((number, entry)) => (WallId { job: :stub, number }, entry)))
   tab.resize(320, 568)
   open_wall(tab, 100)
   expect not tab.overflows_horizontally(css("html"))
@@ -231,25 +178,23 @@ test "the chart gives each standing its own sign, and fits a window of 320 pixel
   expect Set.of(signs).size == 3
 }
 
-fn numbers(tab: BrowserTab) -> List<Text> { tab.texts(css(".paper ol li")) }
-
 test "a first pass with no help is unaided, and stays so whatever comes later" {
   set_time_limit(120s)
   tab = open_tab("/")
-  _ = tape_between(tab, "switch box", "outlet box")
+  run_tape(tab, "switch box", "outlet box")
   tab.click("Mark & bend")
   tab.click("How it's done")
   mark(tab, "10")
   for name in ["Undo", "Redo", "New stick", "Scrap it"] { tab.click(name) }
   expect tab.is_visible(clean)
-  make_stub(tab, "7 3/8", 93, "46")
+  try_stub(tab, "7 3/8", 93, "46")
   expect tab.is_visible(passed_unaided)
   for name in ["Measure", "Show me the numbers"] { tab.click(name) }
   expect numbers(tab).size == 3 and tab.is_visible(passed_unaided)
   expect tally(tab) == "1 of 8 jobs passed · 1 wall unaided · 1 stick scrapped"
   fresh_wall(tab)
   expect tab.count(css(".paper ol")) == 0 and tab.is_visible(clean)
-  make_stub(tab, "7 3/8", 93, "46")
+  try_stub(tab, "7 3/8", 93, "46")
   expect tab.is_visible(helped)
   open_wall(tab, 1)
   tab.click("Mark & bend")
@@ -258,7 +203,7 @@ test "a first pass with no help is unaided, and stays so whatever comes later" {
 }
 
 test "the keys undo and redo at the bench but not at Measure, and the pass is still unaided" {
-  tab = steps.open_bench()
+  tab = open_bench()
   bend(tab, "7 3/8", 93)
   cut(tab, "46")
   tab.click("Measure")
@@ -290,7 +235,7 @@ test "one wall's worked pipe can pass unaided on another" {
 
 test "leaving a trial for another wall or job gives that one no help" {
   tab = open_tab("/")
-  make_stub(tab, "7 3/8", each(93, 100), "46")
+  try_stub(tab, "7 3/8", each(93, 100), "46")
   match each(0..3) {
     0 => fresh_wall(tab)
     1 => open_wall(tab, 50)
@@ -314,7 +259,8 @@ test "wall 37 is the same in another browser, and passing it gives the job its t
   (tab, other) = (open_tab("/"), open_tab("/", browser: "another"))
   for one in [tab, other] {
     open_wall(one, 37)
-    expect tape_between(one, "switch box", "outlet box") == [`18 3/8" down, 32 1/2" across`]
+    run_tape(one, "switch box", "outlet box")
+    expect readings(one) == [`18 3/8" down, 32 1/2" across`]
   }
 
   tab.click("Show me the numbers")
@@ -323,7 +269,7 @@ test "wall 37 is the same in another browser, and passing it gives the job its t
     "Arrow on the mark, hook toward the red end, rolled to 0°. Pull to 93° to keep 90°.",
     `Cut to 18 3/8" + 32 1/2" - 2" = 48 7/8".`,
   ]
-  make_stub(tab, "13 3/4", 93, "48 7/8")
+  try_stub(tab, "13 3/4", 93, "48 7/8")
   expect tab.is_visible("It passes.") and tab.is_visible("Stub-up, passed")
   expect charted(tab, "passed") == ["37"] and charted(tab, "untouched").has("1")
 }
@@ -332,13 +278,13 @@ test "a debrief is help, which a new stick and a reload don't take back" {
   set_time_limit(120s)
   tab = open_tab("/")
   open_wall(tab, 37)
-  make_stub(tab, "13 3/4", 100, "48 7/8")
+  try_stub(tab, "13 3/4", 100, "48 7/8")
   expect tab.texts(css(".headline")) == ["Bend 1 is 7° over."] and tab.is_visible(helped)
   expect tab.texts(css(".laid-flat h3")) == [`A pipe that would pass, cut to 48 7/8"`]
   expect tab.texts(css("tbody tr > :first-child")) == [`1 at 13 3/4"`]
   for name in ["Start a new stick", "Scrap it"] { tab.click(name) }
   tab.reload()
-  make_stub(tab, "13 3/4", 93, "48 7/8")
+  try_stub(tab, "13 3/4", 93, "48 7/8")
   expect tab.is_visible("It passes.") and tab.is_visible(passed)
   expect tally(tab) == "1 of 8 jobs passed · 0 walls unaided · 1 stick scrapped"
   fresh_wall(tab)
@@ -366,7 +312,7 @@ test "help in one tab counts in another, which stays on its own wall" {
   first.click("Show me the numbers")
   orders = apprentice.read(:kick, numbers(first))
   first.click("Show me the numbers")
-  expect numbers(first) == []
+  expect first.count(css(".paper ol")) == 0
   open_wall(first, 6)
   expect wall_shown(second) == "Wall 5" and second.is_visible(helped)
   second.reload()
@@ -410,8 +356,6 @@ fn example_reading(tab: BrowserTab) -> List<Text> { tab.texts(css(".example dd")
 
 fn example_numbers(tab: BrowserTab) -> List<Text> { tab.texts(css(".example li")) }
 
-fn own_numbers(tab: BrowserTab) -> List<Text> { tab.texts(css(".numbers li")) }
-
 fn is_example_closed(tab: BrowserTab) -> Bool {
   tab.count(css(".example:not([open])")) == 1 and tab.count(css(".example .slip")) == 0
 }
@@ -433,7 +377,7 @@ test "the wall before is an example, and reading it leaves the open wall to pass
     "Arrow on the mark, hook toward the red end, rolled to 0°. Pull to 93° to keep 90°.",
     `Cut to 12" + 36" - 2" = 46".`,
   ]
-  expect own_numbers(tab) == [] and tab.count(css(".measurements dd")) == 0
+  expect numbers(tab) == [] and tab.count(css(".measurements dd")) == 0
   expect charted(tab, "untouched").has("2") and tab.is_visible(clean)
   expect tab.stored(:local, "walls") == saved
 
@@ -441,7 +385,7 @@ test "the wall before is an example, and reading it leaves the open wall to pass
   expect tab.texts(css("summary")) == ["How it's done", "Example: wall 1", "Show me the numbers"]
   tab.click("Example: wall 1")
   expect example_numbers(tab).size == 3
-  make_stub(tab, "11 1/8", 93, "56 1/8")
+  try_stub(tab, "11 1/8", 93, "56 1/8")
   expect tab.is_visible(passed_unaided)
   fresh_wall(tab)
   expect wall_shown(tab) == "Wall 3" and is_example_closed(tab)
@@ -490,8 +434,8 @@ test "the example stays open beside the wall's own numbers, and only those are h
   expect example_reading(tab) == [`18 3/8" down, 32 1/2" across`] and tab.is_visible(clean)
   expect told[0].ends_with(`mark 13 3/4".`) and told[2].ends_with(`= 48 7/8".`)
   tab.click("Show me the numbers")
-  expect own_numbers(tab)[0].ends_with(`mark 12 1/4".`)
-  expect own_numbers(tab)[2].ends_with(`= 55 3/4".`)
+  expect numbers(tab)[0].ends_with(`mark 12 1/4".`)
+  expect numbers(tab)[2].ends_with(`= 55 3/4".`)
   expect example_numbers(tab) == told and tab.is_visible(helped)
   expect whose(tab) == "These figures are for wall 37. You're on wall 38, which has its own."
 }
@@ -503,7 +447,7 @@ test "the example opens from the keyboard, and fits a window of 320 pixels" {
   tab.click("The home run")
   open_wall(tab, 37)
   tab.click("Show me the numbers")
-  told = own_numbers(tab)
+  told = numbers(tab)
   open_wall(tab, 38)
   for (step, pressed) in [("Measure", "enter"), ("Mark & bend", "space")] {
     tab.click(step)
@@ -550,14 +494,14 @@ const withheld = "Wall 1 can still be passed unaided, so its numbers are left ou
 test "an example leaves out the numbers of a wall that can still be passed unaided" {
   set_time_limit(120s)
   tab = open_tab("/")
-  if each(false, true) { _ = tape_between(tab, "switch box", "outlet box") }
+  if each(false, true) { run_tape(tab, "switch box", "outlet box") }
   fresh_wall(tab)
   saved = tab.stored(:local, "walls")
   tab.click("Example: wall 1")
   expect example_reading(tab) == [`12" down, 36" across`] and tab.is_visible(withheld)
   expect example_numbers(tab) == [] and tab.stored(:local, "walls") == saved
   open_wall(tab, 1)
-  make_stub(tab, "7 3/8", 93, "46")
+  try_stub(tab, "7 3/8", 93, "46")
   expect tab.is_visible(passed_unaided)
   open_wall(tab, 2)
   tab.click("Example: wall 1")
@@ -570,6 +514,6 @@ test "an open example gets its numbers when another tab has help on that wall" {
   first.click("Example: wall 1")
   expect first.is_visible(withheld) and second.is_visible(clean)
   second.click("Show me the numbers")
-  expect example_numbers(first) == own_numbers(second) and example_numbers(first).size == 3
+  expect example_numbers(first) == numbers(second) and example_numbers(first).size == 3
   expect first.is_visible(clean) and second.is_visible(helped)
 }

@@ -19,10 +19,7 @@ test "the lineup is whole in a window 1280 pixels wide" {
 test "nothing in a table of bends is cut off or scrolled away, at any width" {
   set_time_limit(120s)
   tab = open_bench("The home run")
-  steps.mark(tab, "108 13/16")
-  tab.click("Notch")
-  tab.type("Roll", "280")
-  steps.pull(tab, 100)
+  bend(tab, "108 13/16", 100, roll: 280, lineup: ["Notch"])
   for step in ["Mark & bend", "Trial fit"] {
     tab.click(step)
     for width in [240, 320, 390, 480, 600, 768, 769, 900, 901, 1024, 1280, 1920] {

@@ -95,10 +95,7 @@ test "forgotten springback is named at the first bend, and the table mends both"
   set_time_limit(120s)
   tab = open_bench("Back-to-back")
   bend(tab, "11 3/8", 90)
-  mark(tab, "54 7/16")
-  tab.click("Star")
-  tab.click("Far end")
-  steps.pull(tab, 90)
+  bend(tab, "54 7/16", 90, lineup: ["Star", "Far end"])
   cut(tab, "64")
   expect read_debrief(tab) == [
     "Bend 1 is 3° under.",
@@ -188,18 +185,9 @@ test "an offset that's 1° over is kept" {
 test "a saddle that passes at just two lengths is kept" {
   set_time_limit(120s)
   tab = open_bench("Three-bend saddle")
-  for (distance, symbol, hook, roll, pull) in [
-    ("24 9/16", "Notch", "Red end", "0", 48),
-    ("17 1/16", "Arrow", "Far end", "180", 26),
-    ("32 1/16", "Arrow", "Red end", "180", 24),
-  ] {
-    mark(tab, distance)
-    tab.click(symbol)
-    tab.click(hook)
-    tab.type("Roll", roll)
-    steps.pull(tab, pull)
-  }
-
+  bend(tab, "24 9/16", 48, lineup: ["Notch", "Red end"])
+  bend(tab, "17 1/16", 26, roll: 180, lineup: ["Arrow", "Far end"])
+  bend(tab, "32 1/16", 24, roll: 180, lineup: ["Arrow", "Red end"])
   expect_kept(tab, "Bend 1 is 2° over.", "55 1/8")
 }
 

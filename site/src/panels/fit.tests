@@ -1,12 +1,9 @@
-import json
-import test_tabs { BrowserTab, css, open_blank_tab }
+import test_tabs { BrowserTab, css }
 import ../rules/bender { Bend, Lineup }
 import ../rules/dice { WallNumber }
 import ../rules/helpers
 import ../rules/jobs { Job }
-import ../rules/logbook { Logbook }
-import ../rules/progress { Progress }
-import ./steps { bend, coordinates, cut, open_bench }
+import ./steps { bend, coordinates, cut, open_bench, open_saved, open_wall }
 
 with test_tabs
 
@@ -94,12 +91,10 @@ test "no line can end inside the lengths of a miss, and they fit on a small phon
 
 // A trial of these bends, on a wall that has had no other work.
 fn try_on(job: Job, bends: [Bend], length: Str, number: WallNumber = 1) -> BrowserTab {
-  var saved = Progress(Logbook {})
-  saved.enter(WallId { job, number }, :pipe(helpers.piece(bends, cut: length)))
-  tab = open_blank_tab()
-  tab.store(:local, "walls", json.encode(saved))
-  tab.visit("/")
-  for name in [job.title, "Chart of walls", "Wall {number}, begun", "Trial fit"] { tab.click(name) }
+  tab = open_saved([(WallId { job, number }, :pipe(helpers.piece(bends, cut: length)))])
+  tab.click(job.title)
+  open_wall(tab, number)
+  tab.click("Trial fit")
   tab
 }
 

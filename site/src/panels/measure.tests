@@ -1,25 +1,25 @@
 import random
 import test_tabs { BrowserTab, css, open_tab, wait }
 import ../rules/jobs { Job }
+import ./steps { open_wall, readings, run_tape }
 
 with test_tabs
 
 test "the tape reads between two knockouts, and the reading is kept" {
   tab = open_tab("/")
-  tab.click("Tape at the switch box")
-  tab.click("Tape at the outlet box")
+  run_tape(tab, "switch box", "outlet box")
   expect tab.texts(css(".leg")) == [`12" down`, `36" across`]
   tab.reload()
-  expect tab.texts(css(".measurements dd")) == [`12" down, 36" across`]
+  expect readings(tab) == [`12" down, 36" across`]
 }
 
 test "measuring back the other way replaces the reading" {
   tab = open_tab("/")
   tab.click("Kicked 90")
-  for name in ["switch box", "outlet box"] { tab.click("Tape at the {name}") }
-  expect tab.texts(css(".measurements dd")) == [`18" down, 40" across, 5" out`]
-  for name in ["outlet box", "switch box"] { tab.click("Tape at the {name}") }
-  expect tab.texts(css(".measurements dd")) == [`18" up, 40" across, 5" in`]
+  run_tape(tab, "switch box", "outlet box")
+  expect readings(tab) == [`18" down, 40" across, 5" out`]
+  run_tape(tab, "outlet box", "switch box")
+  expect readings(tab) == [`18" up, 40" across, 5" in`]
 }
 
 test "a tape that's hooked and then abandoned measures nothing" {
@@ -36,37 +36,12 @@ test "a tape that's hooked and then abandoned measures nothing" {
   expect tab.count(css(".measurements dd")) == 0
 }
 
-test "on Offset, the tape's labels keep clear of the boxes' names" {
-  set_time_limit(120s)
-  tab = open_tab("/")
-  tab.click("Offset")
-  for (number, rise) in [(1, `6" up`), (12, `4 7/8" up`)] {
-    tab.click("Chart of walls")
-    tab.click(css("#wall-{number}"))
-    for name in ["outlet box", "thermostat box"] { tab.click("Tape at the {name}") }
-    for width in [901, 1280] {
-      tab.resize(width, 800)
-      expect tab.texts(css(".leg"))[0] == rise and tab.is_visible("outlet box")
-      (picture, tags) = (tab.bounding_box(css(".viewport")), tab.bounding_boxes(css(".tag")))
-      expect tags.size == 4
-      for i, tag in tags {
-        expect not tags[..i].any(other => other.overlaps(tag))
-        expect picture.x <= tag.x and tag.x + tag.width <= picture.x + picture.width
-        expect picture.y <= tag.y and tag.y + tag.height <= picture.y + picture.height
-      }
-    }
-  }
-}
-
-fn open_wall(job: Str, number: Int, width: Int) -> BrowserTab {
+fn open_at_width(job: Str, number: Int, width: Int) -> BrowserTab {
   tab = open_tab("/")
   tab.resize(width, 800)
-  for target in [job, "Chart of walls", css("#wall-{number}")] { tab.click(target) }
+  tab.click(job)
+  open_wall(tab, number)
   tab
-}
-
-fn run_tape(tab: BrowserTab, from: Str, to: Str) {
-  for name in [from, to] { tab.click("Tape at the {name}") }
 }
 
 // Each label and name that shows is wholly on the picture, and has that place to itself.
@@ -82,13 +57,29 @@ fn expect_legible(tab: BrowserTab) {
   }
 }
 
+test "on Offset, the tape's labels keep clear of the boxes' names" {
+  set_time_limit(120s)
+  tab = open_tab("/")
+  tab.click("Offset")
+  for (number, rise) in [(1, `6" up`), (12, `4 7/8" up`)] {
+    open_wall(tab, number)
+    run_tape(tab, "outlet box", "thermostat box")
+    for width in [901, 1280] {
+      tab.resize(width, 800)
+      expect tab.texts(css(".leg"))[0] == rise and tab.is_visible("outlet box")
+      expect tab.texts(css(".tag")).size == 4
+      expect_legible(tab)
+    }
+  }
+}
+
 test "on a phone, the picture's edge doesn't cut a label into another length" {
   set_time_limit(120s)
   (job, number, from, to, labels) = each(
     ("The home run", 2, "junction box", "switch box", `2 3/8" down, 58 1/8" across`),
     ("Stub-up", 25, "switch box", "outlet box", `14 1/4" down, 40 1/2" across`),
   )
-  tab = open_wall(job, number, 390)
+  tab = open_at_width(job, number, 390)
   run_tape(tab, from, to)
   expect tab.texts(css(".leg")).join(", ") == labels
   expect_legible(tab)
@@ -102,7 +93,7 @@ test "a label doesn't lie over another label, or over a box's name" {
     ("Rolling offset", 4, 1280, `9" up, 49" across, 3 5/8" out`),
     ("Rolling offset", 12, 1280, `8 1/8" up, 52 1/4" across, 6 7/8" out`),
   )
-  tab = open_wall(job, number, width)
+  tab = open_at_width(job, number, width)
   run_tape(tab, "outlet box", "switch box")
   expect tab.texts(css(".leg")).join(", ") == labels
   expect tab.texts(css(".tag:not(.leg)")).size == if width == 390 { 0 } else { 2 }
@@ -110,14 +101,14 @@ test "a label doesn't lie over another label, or over a box's name" {
 }
 
 // The reading that was taken last, as the list gives it.
-fn listed(tab: BrowserTab) -> Text { tab.texts(css(".measurements dd")).last() else "" }
+fn listed(tab: BrowserTab) -> Text { readings(tab).last() else "" }
 
 // The picture is at its smallest in windows of 320 and 901 pixels, and the names show from 901.
 test "between any two points, either way round, every label and name can be read" {
   set_time_limit(120s)
   job = each(Job.all)
   number = 12 * job.number() + 1
-  (tab, sheet) = (open_wall(job.title, number, 320), job.sheet(number))
+  (tab, sheet) = (open_at_width(job.title, number, 320), job.sheet(number))
   points = tape.landmarks(sheet).map(landmark => landmark.name)
   for from in points {
     for to in points.filter(point => point != from) {
@@ -136,7 +127,7 @@ test "however the picture is turned, slid and zoomed, a label is whole or left o
   set_time_limit(120s)
   width = each(320, 1024)
   var rng = random.new(u64(width))
-  tab = open_wall("Kicked 90", 7, width)
+  tab = open_at_width("Kicked 90", 7, width)
   run_tape(tab, "outlet box", "switch box")
   moves = ["left", "right", "up", "down"].flat_map(arrow => ["{arrow}", "shift+{arrow}"])
   var counts = Set<Int>()
@@ -156,7 +147,7 @@ test "however the picture is turned, slid and zoomed, a label is whole or left o
 
 test "a point's tooltip doesn't lie over a label" {
   set_time_limit(120s)
-  tab = open_wall("Kicked 90", 1, each(320, 1024))
+  tab = open_at_width("Kicked 90", 1, each(320, 1024))
   run_tape(tab, "outlet box", "switch box")
   for point in ["edge of the column", "outlet box", "switch box"] {
     // The last tooltip may lie over this point, so it has to close first.
@@ -172,7 +163,7 @@ test "a point's tooltip doesn't lie over a label" {
 
 test "a reading that's taken in another tab is labelled in this one" {
   set_time_limit(120s)
-  (tab, other) = (open_wall("Rolling offset", 1, 320), open_wall("Rolling offset", 1, 1280))
+  (tab, other) = (open_at_width("Rolling offset", 1, 320), open_at_width("Rolling offset", 1, 1280))
   for to in ["edge of the column", "switch box", "edge of the column"] {
     run_tape(other, "outlet box", to)
     expect tab.texts(css(".leg")).join(", ") == listed(other)

@@ -1,7 +1,6 @@
 import ./inches
 import ./jobs { Job }
-import ./logbook { Logbook }
-import ./progress { Entry }
+import ./progress { Entry, nothing_saved }
 
 test "the wall before is in the same job, and doesn't go round from 1 to 100" {
   job = each(Job.all)
@@ -12,7 +11,7 @@ test "the wall before is in the same job, and doesn't go round from 1 to 100" {
 
 test "an example reads from the left box to the right, whatever reading was taken" {
   wall = WallId { job: :kick, number: 1 }
-  var saved = Progress(Logbook {})
+  var saved = nothing_saved()
   if each(false, true) { saved.enter(wall, :reading(Span { from: 1, to: 0 })) }
   reading = example_of(wall, saved).reading
   expect reading.title == "switch box to outlet box"
@@ -22,7 +21,7 @@ test "an example reads from the left box to the right, whatever reading was take
 test "every wall's example has its numbers, once it has had help or passed" {
   wall = WallId { job: each(Job.all), number: each(1..=99) }
   for entry in [Entry.help, :pass] {
-    var saved = Progress(Logbook {})
+    var saved = nothing_saved()
     expect example_of(wall, saved).working is none
     saved.enter(wall, entry)
     expect example_of(wall, saved).working == wall.job.sheet(wall.number).working
@@ -33,7 +32,7 @@ test "no wall passes unaided after an example has given its numbers" (
   history: List<(Bool, Entry)>,
 ) {
   (before, open) = (WallId { job: :offset, number: 12 }, WallId { job: :offset, number: 13 })
-  var saved = Progress(Logbook {}), was_told = false
+  var saved = nothing_saved(), was_told = false
   for (is_on_open, entry) in history {
     if example_of(before, saved).working is not none and not saved.record_of(before).has_passed {
       was_told = true

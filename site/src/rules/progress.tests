@@ -1,5 +1,7 @@
 import ./helpers { bend, piece }
 
+pub fn nothing_saved() -> Progress { Progress {} }
+
 // With only four walls, drawn steps often fall on the same one.
 type Place = Int where 0 <= it < 4
 

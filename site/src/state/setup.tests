@@ -1,5 +1,5 @@
 import test_tabs { BrowserTab, css }
-import ../panels/steps { bend, cut, mark, open_bench, pull }
+import ../panels/steps { bend, cut, mark, numbers, open_bench, pull }
 
 with test_tabs
 
@@ -33,9 +33,7 @@ test "an offset's numbers work on a second stick, after a bend that was rolled t
 test "a new stick turns the hook back to the red end, unless the scrap is cancelled" {
   set_time_limit(120s)
   tab = open_bench("Back-to-back")
-  mark(tab, "54 7/16")
-  for name in ["Star", "Far end"] { tab.click(name) }
-  pull(tab, 93)
+  bend(tab, "54 7/16", 93, lineup: ["Star", "Far end"])
   for name in ["New stick", "Cancel"] { tab.click(name) }
   expect setting(tab) == ["Star", "Far end", "0°"] and tab.is_visible("Take pipe out")
   for name in ["New stick", "Scrap it"] { tab.click(name) }
@@ -46,10 +44,10 @@ test "a new stick turns the hook back to the red end, unless the scrap is cancel
 test "the numbers give the first bend's symbol, hook and roll" {
   tab = open_bench("Back-to-back")
   tab.click("Show me the numbers")
-  expect tab.texts(css(".numbers li"))[0]
+  expect numbers(tab)[0]
     .ends_with(`= 11 3/8", and pull to 93° on the arrow, hook toward the red end, rolled to 0°.`)
   for name in ["Offset", "Show me the numbers"] { tab.click(name) }
-  expect tab.texts(css(".numbers li")) == [
+  expect numbers(tab) == [
     `The heater is 24" away, so finish the rise 3" sooner, at 21". The first mark is 2 × 6" before that, at 9".`,
     "Arrow on each mark, hook toward the red end, and pull to 31°. Roll to 0° for the first, and to 180° for the second.",
     `Cut to 54" + 6 × 1/4" = 55 1/2".`,
