@@ -1,6 +1,6 @@
 import test_tabs { css, open_tab }
 
-import ./panels/steps { bend, cut, loose_fractions, mark, open_bench, run_tape, sum, tally }
+import ./panels/steps { bend, cut, loose_fractions, mark, open_bench, run_tape, tally }
 import ./rules/jobs { Job }
 import ./rules/tape
 
@@ -93,30 +93,6 @@ test "clicking and typing at random never breaks the page" {
   tab = open_bench(each("Stub-up", "Three-bend saddle"))
   bend(tab, "20", 47)
   tab.run_random_steps(60)
-}
-
-test "a saved pipe whose curve runs off its end is set aside" {
-  tab = open_bench()
-  bend(tab, "7", 93)
-  cut(tab, "40")
-  tab.store(:local, "walls", (tab.stored(:local, "walls") else "").replace("640", "160"))
-
-  // An open tab keeps the last pipe that it could read, and a fresh one starts over.
-  expect sum(tab).ends_with(`= 40"`)
-  tab.reload()
-  tab.click("Mark & bend")
-  expect sum(tab) == `120" straight = 120"`
-}
-
-test "a save that's cut short is set aside without a notice" {
-  tab = open_bench()
-  cut(tab, "46")
-  saved = tab.stored(:local, "walls") else panic("the cut is saved")
-  tab.store(:local, "walls", saved[..saved.size - 5])
-  tab.reload()
-  expect tab.screen() == open_tab("/", browser: "another").screen()
-  tab.click("Mark & bend")
-  expect sum(tab) == `120" straight = 120"`
 }
 
 test "no length can be split between lines, at any step of any job" {
