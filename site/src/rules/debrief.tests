@@ -2,6 +2,7 @@ import random
 import ./bender { End, Lineup, Roll, Symbol }
 import ./dice { WallNumber }
 import ./fitting
+import ./flawed { own_route }
 import ./helpers { bend, length, piece, worked_answer }
 import ./jobs { Job }
 import ./wall { Side }
@@ -198,39 +199,10 @@ test "each near miss of a worked answer, and each other lineup, is named and men
   }
 }
 
-// A pipe with the worked answer's angles, whose marks, lineups, rolls and length have wandered from
-// it for as long as it went on passing. Many end up only just passing.
-fn own_route(job: Job, number: WallNumber, seed: u64) -> Pipe {
-  var rng = random.new(seed)
-  sheet = job.sheet(number)
-  var route = piece(worked_answer(job, Side.all[rng.below(2)], rng.below(360), number: number))
-  route.cut(sheet.worked_pipe.length) catch _ { panic("the worked answer can be cut") }
-  for _ in 0..24 {
-    var bends = copy route.bends
-    i = rng.below(bends.size)
-    slide = rng.below(33) - 16
-    match rng.below(4) {
-      0 => for edit made in bends { made.mark = max(made.mark + slide, 0) }
-      1 => bends[i].mark = max(bends[i].mark + slide / 2, 0)
-      2 => bends[i].roll = (bends[i].roll + slide / 2).floor_mod(360)
-      else => bends[i].lineup = Lineup {
-        symbol: Symbol.all[rng.below(3)],
-        hook: End.all[rng.below(2)],
-      }
-    }
-
-    var next = Pipe.with_bends(bends) else continue
-    next.cut(route.length + rng.below(9) - 4) catch _ { continue }
-    if fitting.passes(sheet.wall, next) { route = next }
-  }
-
-  route
-}
-
-// Misjudges the pulls of such a route by up to 10°, in a few ways.
+// Misjudges the pulls of a route of its own by up to 10°, in a few ways.
 fn expect_angles_put_back(job: Job, number: WallNumber, seed: u64, cut: Sixteenths) {
-  var rng = random.new(seed)
-  route = own_route(job, number, seed)
+  var wandering = random.new(seed), rng = random.new(seed)
+  route = own_route(edit wandering, job, number)
   for _ in 0..4 {
     var bends = copy route.bends
     for edit pulled in bends {

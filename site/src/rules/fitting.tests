@@ -1,6 +1,7 @@
 import random { Rng }
 import vectors { vec3 }
-import ./helpers { any_pipe, bend, near_answer, piece }
+import ./flawed { near_answer }
+import ./helpers { any_pipe, bend, piece }
 import ./jobs { Job }
 import ./model { Outcome, lenient, strict }
 import ./wall { Solid, WallBox, block }

@@ -1,6 +1,7 @@
 import random
 import ./bender { Bend }
-import ./helpers { near_answer, piece }
+import ./flawed { near_answer }
+import ./helpers { piece }
 import ./jobs { Job }
 
 // Sliding the bends along takes a pipe from fitting, through only just fitting, to hitting or

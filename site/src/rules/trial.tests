@@ -1,8 +1,9 @@
-import random { Rng }
+import random
 import ./advice
 import ./bender { Bend, Lineup }
 import ./dice { WallNumber }
-import ./helpers { any_bend, any_pipe, bend, length, near_answer, piece, worked_answer }
+import ./flawed { botched, near_answer, rerouted, roughly_bent }
+import ./helpers { any_pipe, bend, length, piece }
 import ./inches
 import ./jobs { Job }
 import ./model { lenient }
@@ -131,27 +132,6 @@ test "a pipe gets a debrief even if aiming can't seat the worked answer" {
   expect run(sheet, Pipe()).debrief?.repair.pipe == sheet.worked_pipe
 }
 
-// A worked answer with some bends skipped, some that slipped and some strays, cut to any length.
-fn botched(edit rng: Rng, job: Job, number: WallNumber) -> Pipe {
-  var pipe = Pipe()
-  for planned in worked_answer(job, Side.all[rng.below(2)], rng.below(72) * 5, number: number) {
-    stray = Bend { ..any_bend(edit rng), roll: rng.below(72) * 5 }
-    bends: List<Bend> = match rng.below(10) {
-      0 | 1 => []
-      2 => [planned, stray]
-      3 => [Bend { ..planned, mark: planned.mark + rng.between(-48, 48) }]
-      4 => [Bend { ..planned, lineup: stray.lineup, pull: stray.pull }]
-      5 => [Bend { ..planned, roll: stray.roll }]
-      else => [planned]
-    }
-
-    pipe = Pipe.with_bends(pipe.bends + bends) else continue
-  }
-
-  pipe.cut(rng.below(pipe.length)) catch _ {}
-  pipe
-}
-
 // Works on a pipe at the bench until it's the repaired one, if the bench allows that.
 fn reworked(take pipe: Pipe, repaired: Pipe) -> Pipe? {
   for wanted in repaired.bends {
@@ -242,22 +222,6 @@ test "a trial lists just the obstacles that the model hits" (
   }
 }
 
-// A worked answer that may well still reach, but by another route. Its inner bends may be slid
-// along or face the other way, and its first leg may be longer or shorter.
-fn rerouted(edit rng: Rng, job: Job, number: WallNumber) -> Pipe {
-  var bends = worked_answer(job, Side.all[rng.below(2)], 0, number: number)
-  (slide, stretch) = (rng.between(-80, 80), if rng.chance(0.5) { rng.between(-48, 48) } else { 0 })
-  is_mirrored = rng.chance(0.3)
-  for edit made in bends {
-    made.mark = max(made.mark + if made.pull == 93 { stretch } else { stretch + slide }, 48)
-    if is_mirrored { made.roll = (360 - made.roll) % 360 }
-  }
-
-  var pipe = Pipe.with_bends(bends) else Pipe()
-  pipe.cut(job.sheet(number).worked_pipe.length + 2 * stretch) catch _ {}
-  pipe
-}
-
 // Each way that the model finds for a pipe to reach with a little to spare.
 fn modelled_ways(job_wall: Wall, made: Pipe) -> List<Seating> {
   bender.End.all.flat_map(end => {
@@ -320,23 +284,6 @@ fn saving_cuts(job_wall: Wall, made: Pipe) -> List<Int> {
   }
 
   lengths
-}
-
-// A worked answer with slight slips in any of its bends. It's left whole, or cut near its length.
-fn roughly_bent(edit rng: Rng, job: Job, number: WallNumber) -> Pipe {
-  var bends = worked_answer(job, Side.all[rng.below(2)], rng.below(72) * 5, number: number)
-  for edit made in bends {
-    if rng.below(answer(job).bends.size) == 0 { made.pull += rng.between(-2, 4) }
-    if rng.chance(0.3) { made.mark += rng.between(-8, 8) }
-    if rng.chance(0.1) { made.roll = (made.roll + 5) % 360 }
-  }
-
-  var pipe = piece(bends)
-  if rng.chance(0.5) {
-    pipe.cut(job.sheet(number).worked_pipe.length + rng.between(-8, 24))
-  }
-
-  pipe
 }
 
 // A pipe that can't be made into the repaired one is told of the repaired length if that saves it,
