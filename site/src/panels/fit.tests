@@ -1,5 +1,5 @@
 import test_tabs { BrowserTab, css }
-import ../rules/bender { Bend, Lineup }
+import ../rules/bender { Bend }
 import ../rules/dice { WallNumber }
 import ../rules/helpers
 import ../rules/jobs { Job }
@@ -125,8 +125,7 @@ test "a home run whose saddle faces the wall reaches both boxes, and hits the wa
 
 test "a back-to-back that's too low hits the window, and the repaired pipe is said to be turned round" {
   set_time_limit(120s)
-  on_star = Lineup { symbol: :star, hook: :far }
-  bends = [helpers.bend("8 3/8", 93), helpers.bend("51 7/16", 93, lineup: on_star)]
+  bends = [helpers.bend("8 3/8", 93), helpers.bend("51 7/16", 93, lineup: helpers.on_star)]
   tab = try_on(:back_to_back, bends, "58")
   expect_only_hit(tab, "window", [17])
   expect tab.texts(css(".debrief p")) == [

@@ -6,6 +6,8 @@ import ./jobs { Job }
 import ./pipe { Pipe }
 import ./wall { Side }
 
+pub const on_star = Lineup { symbol: :star, hook: :far }
+
 pub fn length(text: Str) -> Sixteenths { inches.parse(text) else panic("that isn't a length") }
 
 pub fn bend(mark: Str, pull: Pull, roll: Roll = 0, lineup: Lineup = Lineup {}) -> Bend {

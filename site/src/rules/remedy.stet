@@ -31,7 +31,7 @@ pub fn of(wall: Wall, made: Pipe, repaired: Pipe) -> Remedy {
 }
 
 // A pipe that only needs more bends, further pulls or a cut isn't scrap yet.
-pub fn is_spoiled(made: Pipe, repaired: Pipe) -> Bool {
+fn is_spoiled(made: Pipe, repaired: Pipe) -> Bool {
   // Nobody is left to mend a bend in any way but by pulling it further.
   claim if debrief.first_fault(made, repaired).blamed() is some(bend) and not result {
     any wanted in repaired.bends {
