@@ -6,12 +6,11 @@ import ../rules/shape { Point, Shape }
 import ../rules/tape { Reading, Span }
 import ../scene/camera { Camera }
 import ../scene/hung
-import ../scene/labels
 import ../scene/room
 import ../scene/viewport { Over, Viewport }
 import ../state/workshop
 import ./notebook
-import ./tape_labels { TapeLabels }
+import ./wall_labels { WallLabels }
 
 pub view Measure(on.done) {
   var orbit = room.home
@@ -35,15 +34,7 @@ pub view Measure(on.done) {
       if @shown is some(reading) { <Blade camera={@camera} reading={reading}/> }
     }
     view overlay() {
-      if @shown is some(reading) {
-        <TapeLabels camera={@camera} legs={reading.legs} key={reading.title}/>
-      } else {
-        for box in [workshop.sheet.wall.left, workshop.sheet.wall.right] key box.name {
-          <Over spot={@camera.project(labels.places_for_name(box, []).0)}>
-            <span class="tag wide-only">{box.name}</span>
-          </Over>
-        }
-      }
+      <WallLabels camera={@camera} reading={@shown}/>
       for i, landmark in tape.landmarks(workshop.sheet) key i {
         <Over spot={@camera.project(landmark.at)}>
           <button

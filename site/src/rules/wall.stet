@@ -63,6 +63,9 @@ pub fn WallBox.exit(self) -> Pose {
   Pose { ..shape.turned(shape.z_axis, @facing.degrees), at: @knockout }
 }
 
+// A box is four inches square, and its knockout is in the middle of one side.
+pub fn WallBox.center(self) -> Point { @knockout - shape.heading(@exit()) * 2.0 }
+
 pub type Side = left | right
 
 pub data Wall {

@@ -56,9 +56,8 @@ fn below_ceiling(solid: Solid) -> Solid {
   Solid { ..solid, high: vec3(solid.high.x, min(solid.high.y, height), solid.high.z) }
 }
 
-// A box is four inches square, and its knockout is in the middle of one side.
 fn body_of(box: WallBox) -> Solid {
-  center = box.knockout - shape.heading(box.exit()) * 2.0
+  center = box.center()
   Solid { low: center - vec3(2.0, 2.0, 1.0), high: center + vec3(2.0, 2.0, 1.0) }
 }
 
