@@ -92,14 +92,3 @@
   .laid-flat { order: 1 }
   .stage { display: flex; flex-direction: column; align-items: stretch }
 }
-
-/* In these windows, viewport.css keeps the picture at the top while the controls scroll under it. */
-@media (max-width: 600px) and (min-height: 600px) {
-  /* A control that gets the focus is scrolled to below it, unless it's one of the picture's own.
-     The picture is 0.54 as high as it's wide, and is a little narrower than the window. */
-  :root:not(:has(.viewport :focus)) { scroll-padding-top: 54vw }
-
-  /* The table of bends takes the focus too, so it has to fit there. Chromium stops a little short of
-     its foot unless it has a margin. */
-  .tool .data-table { max-height: calc(100dvh - 54vw - 3rem); scroll-margin-bottom: 3rem }
-}

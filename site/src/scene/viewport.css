@@ -18,4 +18,12 @@
 /* On a phone, the picture stays in sight while the controls scroll under it. */
 @media (max-width: 600px) and (min-height: 600px) {
   .viewport { position: sticky; top: 0; z-index: 2; box-shadow: 0 4px 12px #0008 }
+
+  /* A control that gets the focus is scrolled to below it, unless it's one of the picture's own.
+     The picture is 0.54 as high as it's wide, and is a little narrower than the window. */
+  :global(:root:not(:has(.viewport :focus))) { scroll-padding-top: 54vw }
+
+  /* The table of bends takes the focus too, so it has to fit there. Chromium stops a little short of
+     its foot unless it has a margin. */
+  :global(.tool .data-table) { max-height: calc(100dvh - 54vw - 3rem); scroll-margin-bottom: 3rem }
 }
