@@ -97,12 +97,21 @@ fn all_seatings() -> List<Seating> {
   spins(:red, :left) + spins(:red, :right) + spins(:far, :left) + spins(:far, :right)
 }
 
-// How untidy a seating looks. This only chooses among those that reach.
-pub fn untidiness(wall: Wall, bent: Shape, seating: Seating) -> F64 {
+// A pipe often reaches in several ways that are nearly as close, and a saddle does at every spin.
+// So these weights, in inches of gap, favor the way that a person would hold it. One is for each
+// step of spin away from level or plumb, and comes to 0.36" at 45°, so a rolling offset still leans
+// as far as it needs to. The other is for each place down the order of ends and boxes: the red end
+// before the far one, and then the left box before the right.
+const untidiness_of_tilt = 0.002
+const untidiness_of_swap = 0.1
+
+// How untidy a seating looks. This only chooses among those that reach, so it never decides a pass.
+fn untidiness(wall: Wall, bent: Shape, seating: Seating) -> F64 {
   quarter_turn = spin_count / 4
   tilt = min(seating.spin % quarter_turn, quarter_turn - seating.spin % quarter_turn)
   swaps = Int(seating.end) * 2 + Int(seating.side)
-  arrival(wall, bent, seating).gap.length() + F64(tilt) * 0.002 + F64(swaps) * 0.1
+  gap = arrival(wall, bent, seating).gap.length()
+  gap + F64(tilt) * untidiness_of_tilt + F64(swaps) * untidiness_of_swap
 }
 
 // Every way that the shape reaches both boxes, from the tidiest.

@@ -57,16 +57,11 @@ pub fn run(sheet: Sheet, pipe: Pipe) -> Trial {
   }
 
   bent = Shape(pipe)
-  fitted = fitting.tidiest_seating(sheet.wall, bent)
   is_within_allowance = pipe.total_degrees() <= sheet.wall.allowance
-  nearest = if fitted is not none and is_within_allowance {
-    none
-  } else {
-    repair.nearest(sheet, pipe)
-  }
-
-  meant = nearest?.seating else Seating { end: :red, side: :left, spin: 0 }
-  seating = fitted else hold(sheet.wall, bent, meant)
+  fit = fitting.tidiest_seating(sheet.wall, bent)
+  passes = fit is not none and is_within_allowance
+  nearest = if passes { none } else { repair.nearest(sheet, pipe) }
+  seating = hold(sheet.wall, bent, fit, nearest)
   Trial {
     seating,
     arrival: fitting.arrival(sheet.wall, bent, seating),
@@ -81,20 +76,34 @@ pub fn run(sheet: Sheet, pipe: Pipe) -> Trial {
   }
 }
 
-// A pipe that doesn't fit is held as its repair would be, which is how it was meant to go, unless
-// it would then miss a box that it can reach.
-fn hold(wall: Wall, bent: Shape, meant: Seating) -> Seating {
+// How the pipe is shown on the wall. `fit` is a way that it reaches and clears, if there's one.
+fn hold(wall: Wall, bent: Shape, fit: Seating?, nearest: Repair?) -> Seating {
+  claim if fit is some(seating) { result == seating }
   claim every seating: Seating {
-    if fitting.arrival(wall, bent, seating).reaches() {
+    if fit is none and fitting.arrival(wall, bent, seating).reaches() {
       fitting.arrival(wall, bent, result).reaches()
     }
   }
 
+  // A pipe that fits is shown fitting, even if it's over the allowance.
+  if fit is some(seating) { return seating }
+
+  // Any other was meant to go as its repair does, and is easiest to compare with it that way.
+  meant = nearest?.seating else from_the_left_box
   if fitting.arrival(wall, bent, meant).reaches() { return meant }
+
+  // But it isn't shown missing a box that it can reach. Nobody would hold it through the wall or
+  // the floor, so a way that only hits a fixture comes first.
   ways = fitting.ways_to_reach(wall, bent)
-  bare = Wall { ..wall, fixtures: [] }
-  ways.first_where(way => fitting.is_clear(bare, bent, way)) else ways.first() else meant
+  without_fixtures = Wall { ..wall, fixtures: [] }
+  ways.first_where(way => fitting.is_clear(without_fixtures, bent, way))
+    else ways.first()
+    else meant
 }
+
+// A failed pipe can only lack a repair if the worked pipe fails too, which it does on none of the
+// 800 walls. On such a wall it would be held from the left box, where the worked answers begin.
+const from_the_left_box = Seating { end: :red, side: :left, spin: 0 }
 
 fn collisions(wall: Wall, bent: Shape, seating: Seating) -> List<Collision> {
   claim result.is_empty() == fitting.is_clear(wall, bent, seating)
