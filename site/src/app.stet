@@ -11,7 +11,6 @@ import ./panels/job_picker { JobPicker, Tally }
 import ./panels/measure { Measure }
 import ./panels/wall_bar { WallBar }
 import ./rules/progress { WallId }
-import ./state/setup
 import ./state/workshop
 
 table Step | label: Str {
@@ -29,7 +28,6 @@ var openings = 0
 fn open(wall: WallId) {
   workshop.open(wall)
   @openings += 1
-  setup.reset()
   @step = :measure
 }
 

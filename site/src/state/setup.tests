@@ -4,7 +4,7 @@ import ../panels/steps { bend, cut, mark, numbers, open_bench, pull }
 with test_tabs
 
 // The symbol, the hook and the roll that the bender's controls show.
-fn setting(tab: BrowserTab) -> List<Text> {
+fn setting_shown(tab: BrowserTab) -> List<Text> {
   tab.texts(css(`.segmented [aria-pressed="true"], .setting output`))
 }
 
@@ -22,7 +22,7 @@ test "an offset's numbers work on a second stick, after a bend that was rolled t
   expect found[1] == `Hits the heater about 24" from the red end.`
   for name in ["Start a new stick", "Scrap it"] { tab.click(name) }
   mark(tab, "9")
-  expect setting(tab) == at_rest
+  expect setting_shown(tab) == at_rest
   pull(tab, 31)
   bend(tab, "21", 31, roll: 180)
   cut(tab, "55 1/2")
@@ -35,10 +35,10 @@ test "a new stick turns the hook back to the red end, unless the scrap is cancel
   tab = open_bench("Back-to-back")
   bend(tab, "54 7/16", 93, lineup: ["Star", "Far end"])
   for name in ["New stick", "Cancel"] { tab.click(name) }
-  expect setting(tab) == ["Star", "Far end", "0°"] and tab.is_visible("Take pipe out")
+  expect setting_shown(tab) == ["Star", "Far end", "0°"] and tab.is_visible("Take pipe out")
   for name in ["New stick", "Scrap it"] { tab.click(name) }
   mark(tab, "11 3/8")
-  expect setting(tab) == at_rest
+  expect setting_shown(tab) == at_rest
 }
 
 test "the numbers give the first bend's symbol, hook and roll" {
@@ -70,9 +70,9 @@ test "every way to a new stick sets the bender back, whether or not the last mar
   tab.type("Roll", "275")
   if each(false, true) { pull(tab, 20) }
   cut(tab, "44")
-  expect setting(tab) == ["Notch", "Far end", "275°"]
+  expect setting_shown(tab) == ["Notch", "Far end", "275°"]
   for name in way { tab.click(name) }
-  expect setting(tab) == at_rest
+  expect setting_shown(tab) == at_rest
   mark(tab, "60")
-  expect setting(tab) == at_rest
+  expect setting_shown(tab) == at_rest
 }

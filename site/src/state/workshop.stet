@@ -9,9 +9,11 @@ import ../rules/jobs { Job }
 import ../rules/progress { Entry, Progress, WallId }
 import ../rules/logbook { Logbook }
 import ../rules/tape { Span }
-import ./setup
 
 var history = undo.History<Pipe>.new()
+
+// How many times this tab has picked up a pipe, by opening a wall or by taking a new stick.
+pub var pickups = 0
 
 // The walls have a key of their own, so a tab that still has the old page open can't save over
 // them.
@@ -42,6 +44,7 @@ pub fn open(choice: WallId) {
   if choice != @wall { @history.clear() }
   @open_job.set(choice.job)
   @open_walls.change(it => it[choice.job] = choice.number)
+  @pickups += 1
 }
 
 pub fn note(span: Span) { enter(:reading(span)) }
@@ -100,7 +103,7 @@ pub fn scrap(keeping: Int = 0) -> ignorable Bool {
   @history.clear()
   @saved.change(it => it.count_scrap())
   enter(:pipe(fresh))
-  setup.reset()
+  @pickups += 1
   true
 }
 
