@@ -14,16 +14,14 @@ pub fn near_answer(edit rng: Rng, job: Job, number: WallNumber = 1) -> Pipe {
   var bends = worked_answer(job, Side.all[rng.below(2)], rng.below(360), number: number)
   slide = if rng.chance(0.3) { rng.between(-64, 64) } else { 0 }
   for edit made in bends {
-    made.mark += slide + rng.between(-2, 2)
+    made.mark = max(made.mark + slide + rng.between(-2, 2), 0)
     if rng.chance(0.2) { made.pull += rng.between(-3, 3) }
     if rng.chance(0.2) { made.roll = (made.roll + rng.between(-5, 5)).floor_mod(360) }
   }
 
-  var pipe = piece(bends)
-  pipe.cut(job.sheet(number).worked_pipe.length + rng.between(-9, 9)) catch _ {
-    panic("it can be cut")
-  }
-
+  // On a few walls, the slide can take a curve off the stick or past the cut.
+  var pipe = Pipe.with_bends(bends) else return near_answer(edit rng, job, number: number)
+  pipe.cut(job.sheet(number).worked_pipe.length + rng.between(-9, 9)) catch _ {}
   pipe
 }
 
