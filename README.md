@@ -1,293 +1,256 @@
 # Conduit Bending Bench
 
-Mark and bend a straight length of electrical pipe, then try it on a simulated wall. There are eight
-jobs, from a first stub-up to a run of five bends, and each has a hundred walls. It's a web page with no
-server, and it keeps your work in the browser. It's written in Stet, whose pages are experimental.
+This web page lets first-year electrical apprentices practice bending conduit without filling a scrap
+bin. You measure a wall, mark and bend a straight pipe, and try it between two electrical boxes. If it
+doesn't fit, a *debrief* names the first mark or bend responsible. There are eight jobs, from one bend to
+five, and each has a hundred walls. The page has no server, and keeps your work in the browser.
 
-    stet run --watch                  # serves the page, and prints its address
-    stet prove --thorough
-    stet test --thorough --scripts    # some of the page tests need Chromium
+It's written in Stet, whose pages are experimental. To start it, run this in the project's folder, and open
+the address that it prints. Press `?` there for help and the keys, and drag any picture to look round it.
 
-## Using it
+    stet run --watch
 
-1. **Measure.** Pick two yellow points on the wall to run a tape between them. Each job comes with
-   the trade's rules of thumb, and a worked answer if you want it.
-2. **Mark & bend.** Pencil a mark, put the bender's arrow, notch or star on it, and roll the pipe.
-   Drag the handle, or type an angle and press Pull. Cut the pipe to length.
-3. **Trial fit.** See what the pipe hits and misses. The debrief names the first mark or bend
-   responsible, and draws a pipe that would have passed.
+## Pass your first wall
 
-Then press **Fresh wall** for new measurements, or pick one from the **Chart of walls**, and try to pass
-it unaided. If you get stuck, **Example: wall N** shows how the wall before was worked.
+The page opens on wall 1 of Stub-up, a job that takes one 90° bend. A *stub* is the short leg of such a bend.
 
-Drag any picture to look round it. Press `?` for help and the keys.
+1. **Measure.** Each box has a yellow point on its *knockout*, the hole that the pipe goes to. Pick the
+   switch box's point, and then the outlet box's. The tape reads `12" down, 36" across`. Press
+   **Go to the bench**, where a straight ten-foot pipe, called a *stick*, is waiting.
+2. **Mark.** One end of the stick is taped red, and lengths are measured from this *red end*. A stub is
+   measured to the back of the pipe, which adds 3/8" to the 12". The curve itself makes 5" of the stub's
+   height, and that's called the bender's *take-up*. So the mark goes at 12" + 3/8" - 5". Under Pencil,
+   type `7 3/8` and press **Mark**.
+3. **Line up.** A bend's *lineup* is which of the bender's symbols is on the mark, and which end of the pipe
+   the bender's hook faces. Its *roll* is how far the pipe is turned in the bender. Leave these at Arrow,
+   Red end and 0°.
+4. **Pull.** The pipe springs back a little, so pull to 93° to keep 90°. Type `93` beside "Pull to" and
+   press **Pull**. You can also drag the bender's handle.
+5. **Cut.** The curve cuts the corner and saves 2", so the pipe needs 12" + 36" - 2". Under Saw, type `46`
+   and press **Cut**. The bench adds it up as `7 3/8" straight + 7 5/16" curve + 31 5/16" straight = 46"`.
+6. **Try it.** Press **Try it on the wall**. The page says "It passes." and "This wall has been passed unaided."
+
+Now press **Fresh wall** for new measurements. **How it's done** gives the trade's rules of thumb for the job.
+**Show me the numbers** works them through for the open wall, as steps 2 to 5 did. Those steps are called *the
+numbers*, and the pipe that they make is the wall's *worked pipe*. Opening them counts as help, so if you
+get stuck, first try **Example: wall N**, which shows how the wall before was worked.
 
 ## The rules
 
-- The straight and curved portions always add up to the cut length.
-- Any shape passes that reaches both boxes, clears the obstacles and stays within the job's allowance.
-- Bends are totaled in whole degrees, whatever their direction.
-- You're told that a pipe misses a box only if no way of holding it reaches both.
-- On every wall, doing just what the numbers say to a straight stick makes a pipe that passes, however the
-  bender was left.
-- Nothing that's done on one wall changes the pipe, readings or record of another.
-- A wall never counts as passed unaided if its numbers or a debrief were shown first.
-- A tape label is shown whole or not at all.
-- An example's numbers read word for word as that wall's own "Show me the numbers" does.
-- Reading an example never costs the unaided pass of the wall that's open.
+### The pipe and the bender
 
-Where the brief is silent, the page does this:
-
-- The pipe is ten feet of half-inch EMT, 0.706" across. The bender takes up 5", and each degree of a
-  curve uses 0.0811". Lengths go to a sixteenth of an inch, and rolls to 5°.
-- A length is never split between two lines, and can be copied from the page into a field.
-- A box with its knockout in the side has its name above it, or below while the tape rises from it.
-- While a tape is shown, its labels and the boxes' names move to stay on the picture, and clear of each other,
-  the yellow points, the buttons and any tooltip. Each stays within 40 pixels of its leg or its usual places,
-  or is left out. The list always has the reading.
-- On a phone, the picture stays at the top of the window. A control that gets the focus is scrolled clear of it.
-- A curve starts at the arrow and grows away from the hook. The notch is at the middle of a 45, and the
-  star is one take-up short of the end of a 90. A roll is clockwise, as seen from the red end.
+- A stick is half-inch EMT, which is thin steel conduit, 0.706" across. Lengths go to a sixteenth of an inch,
+  and rolls to 5°. A roll is clockwise, as seen from the red end.
+- Each degree of a curve uses 0.0811" of pipe. The straight and curved portions always add up to the cut length.
+- A curve starts at the arrow and grows away from the hook. The notch is at the middle of a 45, and the star
+  is one take-up short of the end of a 90.
+- Springback is 1° on a pull of up to 35°, 2° up to 70°, and 3° past that. That's a teaching model, and wasn't
+  measured.
 - A new stick starts on the arrow, with the hook to the red end, rolled to 0°, even if its good bends are made
   again. Undo and a cancelled scrap leave the bender as it is, and each tab has a bender of its own.
-- Springback is 1° on a pull of up to 35°, 2° up to 70°, and 3° past that. That's a teaching model,
-  and wasn't measured. It's the angle that's kept that counts toward the allowance.
-- A pipe *reaches* if, with one end in a box, the other is within 1/2" and 5° of the second knockout.
-  Each end is tried in each box, spun in steps of a quarter of a degree. About one in a thousand pipes
-  near a worked answer fails, but would pass between two steps.
-- The wall and the floor are obstacles. The boxes and the pipe itself aren't, so an uncut stub can run
-  through its box, and a pipe that loops through itself can pass. A pipe *clears* an obstacle if the line
-  down its middle stays half the pipe's width away.
+
+### The trial fitting
+
+- Any shape passes that reaches both boxes, clears the obstacles and stays within the job's *allowance*. That
+  limits the total of the whole degrees that the bends keep, whatever their direction.
+- A pipe *reaches* if, with one end in a box, the other is within 1/2" and 5° of the second knockout. Each end
+  is tried in each box, spun in steps of a quarter of a degree. About one in a thousand pipes near a worked
+  pipe fails, but would pass between two steps.
+- A pipe *clears* an obstacle if the line down its middle stays half the pipe's width away. The wall and the
+  floor are obstacles. The boxes and the pipe itself aren't, so an uncut stub can run through its box, and a
+  pipe that loops through itself can pass.
+- A pipe that can reach and clear at once is shown so. Any other is held as the debrief's pipe is, unless it
+  would then miss a box that it can reach. In that case it's shown reaching, with what it hits, and clear of
+  the wall and floor if it can be. So you're told of a miss only if no way of holding the pipe reaches.
+
+### The debrief
+
+Every failed trial has a debrief, even that of a straight stick. It draws a pipe that would pass, called the
+*repaired pipe*, and says that it's turned round if its red end is at the other box from yours. It names the
+first of your bends, from the red end, that the repaired pipe changes, or says that a bend is missing if one
+is added before that. If the two pipes have different numbers of bends, the nearest marks show which was left
+out or shouldn't be there.
+
+Putting a slip back to the worked pipe comes before making up for it somewhere else. The worked pipe counts
+with all of its rolls turned alike. It also counts as bent from the other box, with each mark measured from
+the other end and each hook the other way. Whatever length your pipe is cut to, the first of these applies:
+
+1. If it only needs another length, you're told just that. That's judged with its red end in a box and its far
+   end aimed at the other. So a stub pulled to 90°, which a cut would scrape in only with its far end seated,
+   is told of its pull.
+2. If every angle is within 10° of the worked pipe's, and putting just the angles back lets it pass at some
+   length, the repaired pipe does that. The first angle that's changed is named.
+3. If its bends are the worked pipe's except for one mark, lineup, roll or pull, that's named, even if the mark
+   has slipped past another. The other bends are left alone. A stub whose slip could be its mark or its lineup
+   is told of the lineup. If there are just two bends, a wrong roll is put down to the second.
+4. If its bends are some of the worked pipe's, or half of an offset at any angle, and the rest would make it
+   pass when it's aimed at the other box, you're told that a bend is missing. All that are made are kept.
+5. **Any other pipe is offered a mend, which may not be at the slip.** Small changes are tried first, so you
+   aren't blamed for finding your own route. If either of two bends could be changed to the same effect, the
+   later is named. With several slips, or partway through a route that's far from the worked pipe, a bend that
+   could have been kept may still be blamed.
+
+The first of these then says what becomes of your pipe, though the bench can always scrap it:
+
+1. If more bends, further pulls and a cut can make it into the repaired pipe, no new stick is offered, even if
+   a cut alone would scrape it in.
+2. If it passes as it's bent, held any way, at a shorter length that the saw accepts, you're told to keep it
+   and where to cut. That's the repaired pipe's length if it passes there. If not, it's the middle one of the
+   lengths that pass, or the longer of the two middle ones. The blame and the repaired pipe are then a lesson
+   for next time, and you get no second order to cut.
+3. Otherwise you're offered a new stick.
 
 ### The walls
 
-- Each job has walls 1 to 100. A number gives the same wall in every browser, so a class can be set
-  "Offset, wall 37". Wall 1's boxes sit on whole inches, and the others' on eighths.
-- A job's walls have the same boxes, kinds of obstacle, allowance and rules of thumb. The distances along
-  the run vary, and so does the stub, rise or kick. A saddle's rise varies with the size of its drain or duct.
-- No two walls of a job have the same worked pipe. Wall 1's passes on no other wall, and no wall's passes
-  on the next. One may pass on some other wall, and counts there like any other pipe.
-- "Show me the numbers" works the rules of thumb through from the open wall's tape readings, with the
-  same angles, lineups, rolls and room to spare on every wall. It gives every bend's symbol, hook and roll.
-  Each figure is rounded to the nearest sixteenth, halves up, before it's used again.
+- A wall's number, from 1 to 100, gives the same wall in every browser, so a class can be set "Offset, wall 37".
+  Wall 1's boxes sit on whole inches, and the others' on eighths.
+- A job's walls have the same boxes, kinds of obstacle, allowance and rules of thumb. The distances along the
+  run vary, and so does the stub, rise or kick. A saddle's rise varies with the size of its drain or duct.
+- The numbers start from the wall's tape readings, and use the same angles, lineups, rolls and room to spare on
+  each of a job's walls. Each figure is rounded to the nearest sixteenth, halves up, before it's used again.
+  They give every bend's lineup and roll, so following them on a straight stick passes however the bender was left.
+- No two walls of a job have the same worked pipe. Wall 1's passes on no other wall, and no wall's passes on
+  the next. One may pass on some other wall, and counts there like any other pipe.
+- **Chart of walls** opens any of the job's walls, and shows which are untouched, begun, passed or passed
+  unaided. A wall is *untouched* if it has no tape reading, help or pass, and an unmarked, uncut stick, even if
+  that took an Undo.
+- **Fresh wall** opens the job's next untouched wall, going round from 100 to 1. If there's no other, it says so
+  and changes nothing.
+- A wall opens at Measure, with its numbers hidden. Changing walls scraps nothing, and leaves nothing to undo.
 
-### Choosing a wall
+### Help, and passing unaided
 
-- The chart opens any of the job's walls, and shows which are untouched, begun, passed or passed unaided.
-  A wall is *untouched* if it has no tape reading, help or pass, and an unmarked, uncut stick. So one
-  whose only mark is undone is untouched again.
-- "Fresh wall" opens the job's next untouched wall, going round from 100 to 1. If there's no other, it
-  says so and changes nothing.
-- A wall opens at Measure, with its numbers hidden. Each tab keeps its own open wall for each job, through
-  a reload, starting from wall 1.
-- Each wall keeps its own pipe, tape readings and record. Changing walls scraps nothing, and leaves
-  nothing to undo. Tabs share that work, and if two save within a few milliseconds, one change can be lost.
-  Work in another tab empties Undo, even if it's on another wall.
-
-### Passing unaided
-
-- A wall has had *help* once its numbers or a debrief have been shown. Every trial that fails has a
-  debrief, even that of a straight stick. The tape, the rules of thumb, Undo and a new stick aren't help.
-  Nothing takes help back, so long as the browser keeps what the page saves. If it refuses, the page says so.
+- A wall has had *help* once its numbers or a debrief have been shown, and nothing takes that back. The tape,
+  the rules of thumb, the example, Undo and a new stick aren't help.
 - A wall is *passed unaided* if it had no help before its first pass. Later help doesn't take that away.
 - A job gets its tick when any of its walls passes. The tally also counts the walls passed unaided.
+- The example comes between "How it's done" and "Show me the numbers", at Measure and at Mark & bend. It's of
+  the job's wall that's numbered one less, so wall 1 has none. It starts closed whenever a wall or a step is
+  opened, and changes nothing on any wall.
+- The example says which wall its figures are for. It gives what the tape reads there from the left box to the
+  right, whether or not that reading was taken, and then that wall's numbers, word for word. While that wall
+  can still be passed unaided, the numbers are left out, and the example says why.
+
+### Saved work
+
+- Each wall keeps its own pipe, tape readings and record of help and passes. Nothing that's done on one wall
+  changes another's. They last only while the browser keeps what the page saves. If it refuses, the page says so.
+- Tabs share that work, and if two save within a few milliseconds, one change can be lost. Work in another tab
+  empties Undo, even if it's on another wall.
+- Each tab keeps its own open wall for each job, through a reload, starting from wall 1.
 - Work that was saved when each job had one wall is kept as wall 1's, and counts as having had help. That
   includes a job whose pipe was then scrapped or undone, since its debrief may have been seen.
+- **A damaged save is set aside without a notice.** Every wall's pipe, passes and help go with it, and the page
+  goes back to any work from when each job had one wall. The page checks each saved pipe as it's read, and
+  counts it as damaged if a curve is off the pipe, two overlap, or a bend has no mark of its own. The bench
+  never saves such a pipe, so that takes an edit by hand or a stricter rule in a later version.
 
-### The example
+### The screen
 
-- "Example: wall N" comes between "How it's done" and "Show me the numbers", at Measure and at Mark & bend.
-  N is one less than the open wall's number, in the same job, so wall 1 has no example.
-- It says that its figures are for wall N. It gives what the tape reads there from the left box to the right
-  one, whether or not that reading was taken, and then wall N's numbers.
-- While wall N can still be passed unaided, its numbers are left out, and the example says why. They're given
-  once it has had help or passed.
-- It starts closed whenever a wall or a step is opened. It isn't help, and it changes nothing on any wall.
+- A length is never split between two lines, and can be copied from the page into a field. The edge of the
+  bench's tape doesn't cut the length under the pointer.
+- A box's name goes above it, or below if its knockout is on top or the tape rises from a knockout in its side.
+  While a tape is shown, the names and the tape's labels move to stay on the picture, and clear of each other,
+  the yellow points, the buttons and any tooltip. Each is shown whole, within 40 pixels of its usual places or
+  its leg of the tape, or else left out. The list of readings always has the figures.
+- On a phone, the picture stays at the top of the window. A control that gets the focus is scrolled clear of it.
 
-### How a trial holds the pipe
+## What's proved, and what's only tested
 
-- A pipe that can reach and clear at once is shown so. Any other is held as the debrief's pipe is, unless it
-  would then miss, and another way of holding it reaches both boxes.
-- In that case it's shown reaching, with what it hits. A way that's clear of the wall and floor comes first.
-- If the debrief's pipe has its red end at the other box from yours, the debrief says that it's turned round.
+A rule that's *proved* has a claim in the code, which Stet shows to hold for every input. One that's *tested*
+has been tried on chosen or random cases. These commands check both, and some of the tests need Chromium.
 
-### What the debrief names
+    stet prove --thorough
+    stet test --thorough --scripts
 
-The debrief draws a passing pipe, and names the first of your bends, from the red end, that it
-changes. If it adds a bend before that one, you're told that a bend is missing. Where the two pipes
-have different numbers of bends, the nearest marks show which was left out or shouldn't be there.
+The proofs don't rule out a panic or a search that never ends. They also stop short of the page, so all that it
+draws, says, saves and reloads is only tested, as is any rule above that isn't called proved here.
 
-Putting a slip back to the job's worked answer comes before making up for it somewhere else.
-The worked answer counts with all of its rolls turned by the same amount, and as bent from either box.
-From the other box it's the same pipe end for end, so each mark is measured from the other end and
-each hook is turned round. Whatever length a failed pipe is cut to, the first of these applies:
+**The pipe.** It's proved that the portions add up exactly, that none is negative, and that each is as long as
+its bend or the gap between curves. Their rounded figures add up too, with each within a sixteenth and each
+running total right to the nearest one. Every curve lies on the pipe, no two overlap, and no mark has two bends.
+Springback is as given, roll and lineup never change a bend's degrees, and each accepted pull adds to the total.
 
-- If it only needs another length, it's told just that. That's judged with its red end in a box and
-  its far end aimed at the other. So a stub pulled to 90°, which could be cut to scrape in only with
-  its far end seated, is told of its pull.
-- If every angle is within 10° of the worked answer's, and the pipe would pass at some length with
-  those angles and its own marks, lineups and rolls, the drawn pipe has those angles and no other
-  change to its bends. The first angle that's changed is named.
-- If its bends are the worked answer's except for one mark, lineup, roll or pull, that's named, and
-  the drawn pipe leaves the other bends alone. That holds for a mark that has slipped past another. A
-  stub whose slip could be either its mark or its lineup is told of the lineup. If a pipe has just two
-  bends, a wrong roll is put down to the second.
-- If its bends are some of the worked answer's, or half of an offset at any angle, and the rest would
-  make it pass when it's aimed at the other box, it's told that a bend is missing. The drawn pipe keeps
-  all that are made.
-- **Any other pipe is offered a mend, which may not be at the slip.** Small changes are tried first,
-  so you aren't blamed for finding your own route. If either of two bends could be changed to the same
-  effect, the later is named, since the pipe could still have been saved until then. With several
-  slips, or partway through a route that's far from the worked answer, a bend that could have been kept
-  may still be blamed.
+It's also proved that a mark is accepted just when it's new and on the pipe, and a cut just when it shortens the
+pipe, leaves some, and spares each bend and its mark. A first pull past 1° at a mark is accepted if there's
+straight pipe for it, and so is a further pull that's set the same way and keeps more. A refused step changes
+nothing. Just where a lineup puts its curve is only tested, and so are reading and writing lengths and
+measuring the wall.
 
-### What becomes of the pipe
+**The trial fitting.** It's proved that a pipe passes just when the rule says, for each way of holding it that's
+tried and nothing between the steps of spin. All three checks are ticked just when it passes. The reach is ticked
+whenever any of those ways reaches, and the clearance just when the pipe is clear as it's held. A pipe that
+could reach and clear isn't shown to miss or hit, though that isn't proved of one that's over the allowance. Which
+of the ways that reach is shown is only tested, as are the allowance's own cross and the words beside the ticks.
 
-- If more bends, further pulls and a cut can make it into the drawn pipe, no new stick is offered. So a
-  stub pulled to 90° is just told to pull further, though a cut would scrape it in.
-- Otherwise, if it passes as it's bent at some shorter length that the saw accepts, held any way that
-  the fitting allows, you're told that it can be kept, and where to cut it. That's the drawn pipe's
-  length if it passes there. If not, it's the middle one of the shorter lengths that pass, or the longer
-  of the two middle ones. The mark or bend that's named and the pipe that's drawn are then a lesson for
-  next time, and the drawn pipe's length isn't given as an order to cut.
-- Only the rest are offered a new stick. The bench can still scrap any pipe.
+The pipe's shape, where it ends and what it hits use floating point, and are only tested. On random pipes they
+have to agree with rules/model.tests, a plain version that shares no code with them. The shape and the gap agree
+to 0.002", and clearing and passing agree unless a pipe is within 0.003" or 0.003° of a limit. The fitting can
+miss a graze that's under 1/128" deep.
 
-## What's proved
+**The debrief.** It's proved that a passing pipe gets none, and that every failed pipe gets one on all 800 walls.
+The repaired pipe passes, and a cut that's said to save your pipe is one that the saw accepts and that passes.
+Those two hold because the fitting checks each before it's offered. The blame is proved to be a real difference:
 
-Each of these has a claim, which is in site/src/rules unless it says otherwise. They don't rule out a panic or a
-search that never ends. They also stop short of the page: that it shows their answers, and saves and reloads
-the right thing under the open wall, is only tested.
+- A bend that's blamed is yours and not the repaired pipe's, and one that's asked for is the reverse.
+- If just one bend is changed, it's the one blamed. Otherwise a blamed bend is the first that differs, and one
+  that's called missing comes before any that has to change.
+- The slip that's named is the first of mark, lineup, roll and pull that differs. The length is blamed just when
+  the bends are the same, and the repaired pipe's length is then asked for.
+- With too few bends, one isn't told to move back into a gap if the repaired pipe has a new bend nearer to it.
+  With too many, one isn't told to move to a place that another wrong bend is nearer to.
 
-**The walls**
+Which repaired pipe is chosen is only tested, so **it isn't proved that the blame falls on the mistake that you
+really made.** Tests on pipes near to and far from a worked pipe, cut to any length, also check that the repaired
+pipe can be made at the bench, that the right cut or a new stick is offered, and that an angle or a length
+that's blamed isn't the one asked for.
 
-- Each wall's worked pipe is bent and cut by the bench's own rules, and passes on that wall. The compiler
-  does that for all 800, and a claim fails unless all pass. That the words describe that pipe is only tested.
-- Saving a reading, a pipe, help or a pass on one wall leaves every other wall's work as it was.
-- A wall becomes passed unaided just when its first pass is saved before any help, and then stays so. That
-  the page saves a pass just when a trial passes, and help whenever it shows that wall's numbers or a
-  debrief, is only tested.
-- A job has its tick just when one of its walls has passed.
-- "Fresh wall" picks the nearest other untouched wall of the job, going up and round, and finds none only if
-  there's none.
-- Work from when each job had one wall is on wall 1 with its pipe, readings and pass, and has had help.
-  Every other wall starts untouched, and the count of scrap is kept.
+**The walls.** The compiler bends and cuts all 800 worked pipes by the bench's rules, and a claim fails unless
+each passes. That the numbers describe those pipes is only tested. On all 800 walls, rules/apprentice.tests
+follows their words and works them again from the tape, sharing no sums with the page. Other tests check that all
+800 vary, fit the picture, match their job's description and haven't moved since they were released.
 
-**The example**
+**Saved work and help.** It's proved that saving on one wall leaves the others as they were, and that a wall
+becomes passed unaided just when its first pass is saved before any help, and stays so. A job's tick, the wall
+that "Fresh wall" picks and the carrying over of old work, with its count of scrap, are proved too. That the page
+saves a pass or help at the right moment is only tested, as are the chart, the tally, each tab's open wall, Undo
+and setting the bender back.
 
-- Every wall but wall 1 has one, which is of the wall numbered one less in the same job.
-- It has numbers just when that wall has had help or passed, and they're that wall's worked steps, word for
-  word. Its tape reading is only tested.
-- Opening or closing it saves nothing, so it can't cost any wall its unaided pass. The compiler checks that
-  claim, which is in panels/notebook.stet. That Undo and the bender stay as they were is only tested.
+**The example.** It's proved which wall it's of, when it has numbers, and that they're that wall's own. The
+compiler checks that opening or closing it saves nothing. Its tape reading is only tested, and so is that it
+leaves Undo and the bender alone.
 
-**The tape's labels**
-
-- A label or name that's given a place has room there for all of its words. It's inside the picture, and clear
-  of every other and of what it was told to avoid. That claim is in scene/layout.stet. Measuring the words, the
-  points and the buttons is only tested, and so is finding a place at all.
-
-**The pipe**
-
-- The portions add up exactly to the cut length, and none is negative. Each curve is as long as its
-  bend, and each straight runs from one curve or end to the next.
-- The rounded figures add up too. Each is within a sixteenth of its own portion, and each running total is
-  right to the nearest sixteenth.
-- Every curve lies on the pipe, no two overlap, and no mark has two bends. Just where a lineup puts its
-  curve is only tested.
-- Springback is as it's given above. Roll and lineup never change a bend's degrees, and every pull
-  that's accepted adds to the total.
-- A first bend at a mark is accepted whenever it's pulled past 1° and there's straight pipe for it. So
-  is a further pull that's set the same way and keeps more. A mark is accepted just when it's new and
-  on the pipe, and a cut just when it shortens the pipe, leaves some, and spares each bend and its mark.
-  A mark, bend or cut that's refused changes nothing.
-
-**The trial fitting**
-
-- A pipe passes just when it can be held so that it reaches and is clear, and the whole degrees that its
-  bends kept add up to no more than the allowance. That covers each end in each box, spun in quarter
-  degrees, and nothing between those steps. To reach is to end within 1/2" and 5° of the knockout. Working
-  out the pipe's shape, where it ends and what it hits is only tested.
-- A trial checks reach, clearance and the allowance on your own pipe, held as the trial holds it. All three
-  are ticked just when the pipe passes.
-- The reach is ticked whenever any of those ways of holding the pipe reaches both boxes, and the clearance just
-  when the pipe is clear as it's held. The words beside the ticks, the allowance's own cross, and which of the
-  ways that reach is shown, are only tested.
-- If a pipe is within the allowance and is shown to miss or hit, none of those ways of holding it would both
-  reach and clear. That isn't proved of a pipe that's over the allowance.
-
-**The debrief**
-
-The debrief draws a passing pipe, and blames a difference between that and yours. Which pipe it draws is only
-tested, so it isn't proved that the blame falls on the mistake that you really made.
-
-- A passing pipe gets no debrief. Every failed pipe gets one, on all 800 walls.
-- The drawn pipe reaches, is clear and is within the allowance. That holds because each one is checked by the
-  fitting before it's offered.
-- A bend that's blamed is one of yours that the drawn pipe doesn't have. A bend that's asked for is one of the
-  drawn pipe's that you don't have.
-- If the drawn pipe changes just one bend, that's the one blamed. Otherwise, a bend that's blamed is the first
-  that differs, and one that's called missing comes before any that has to change.
-- The length is blamed just when the two pipes have the same bends, and the drawn pipe's length is asked for.
-- If you have too few bends, one isn't told to move back into a gap when the drawn pipe has a new bend nearer
-  to it. If you have too many, one isn't told to move to a place that another wrong bend is nearer to.
-- The slip that's named is the first of mark, lineup, roll and pull that really differs.
-- When a cut is said to save your pipe, the saw accepts that cut, and the pipe then passes. Each length
-  is checked by the fitting before it's offered. Finding the lengths is only tested.
-
-## What's checked as the page runs
-
-- A saved pipe can't be read if a curve is off the pipe, two overlap, or a bend has no mark of its own.
-  All the saved work is then set aside, including the other walls' pipes, passes and help, and the page
-  goes back to any work from when each job had one wall. The bench never saves such a pipe, so it takes an
-  edit by hand or a stricter rule in a later version.
-- A save that's damaged in this or any other way is set aside without a notice.
-
-## What's only tested
-
-- The geometry, which uses floating point. rules/model.tests is a second, plain version that shares no
-  code with it. On drawn pipes, the two have to agree on the shape and the gap to 0.002", and on
-  clearing and passing unless a pipe is within 0.003" or 0.003° of a limit. The fitting can miss a graze
-  that's under 1/128" deep.
-- On all 800 walls: that a pipe made from the words of the worked answer passes, however the bender was left,
-  and that the tape and a pencil give its marks and cut. rules/apprentice.tests does both, and shares no sums
-  with the page.
-- Also on all 800: that they vary, fit the picture and match their job's description, that no pipe carries
-  over from wall 1 or to the next wall, and that none has moved since it was released.
-- That every way to a new stick sets the bender back.
-- The chart, the count of unaided walls, each tab's open wall, and that Undo stays on its wall.
-- That the drawn pipe is chosen as "What the debrief names" says.
-- That it can be made at the bench, with rolls in steps of 5°.
-- That a new stick is offered just when your pipe can't be made into the drawn one and no cut saves it,
-  and that the length that's given is the one that the rule picks. Both that and the line above are tried
-  on pipes near to and far from a worked answer, cut to any length.
-- That a pull that's blamed kept another angle than the one asked for (35° and 36° keep the same), and
-  that a length that's blamed isn't the one asked for.
-- The words of the checks and the debrief, the lengths and mark numbers in them, and when the drawn pipe is
-  said to be turned round.
-- That on a phone, each control of each step is in sight when Tab or Shift+Tab comes to it, in Chromium.
-- That no length has a space where a line could end, and that the edge of the bench's tape doesn't cut the one
-  under the pointer.
-- That every label and name finds room near what it belongs to, until the picture is moved. That's tried for
-  every pair of points on all 800 walls, at four sizes of picture, with estimated sizes for the words. In
-  Chromium, it's tried for every pair on one wall of each job.
-- Reading and writing lengths, measuring the wall, and all that the page draws and saves.
+**The screen.** It's proved that a label or name that's given a place has room there for all of its words, inside
+the picture and clear of the others and of what it was told to avoid. Measuring those things is only tested, and
+so is finding a place at all, until the picture is moved. That's tried for every pair of points on all 800 walls,
+at four sizes of picture with estimated sizes for the words, and in Chromium on one wall of each job. Keeping
+the focus in sight on a phone is tested only in Chromium.
 
 ## The code
 
-| In site/src | |
+| In site/src | What it holds |
 |-|-|
-| rules/ | The bender, the pipe, its shape, the jobs' walls and worked answers, the fitting, the debrief, each wall's record and the example, with no vars or views |
-| state/ | The open wall, the saved work, undo, and the bender's setup and handle |
-| scene/ | The camera, the SVG drawings and where the tape's labels go |
+| rules/ | The bender, the pipe, the walls, the fitting, the debrief and each wall's record, with no vars or views |
+| state/ | The open wall, the saved work, Undo, and the bender's setup and handle |
+| scene/ | The camera, the SVG drawings and where the labels go |
 | panels/ | The three steps and their controls |
 
-The page uses Stet's look, icons, tabs, dialog, toasts, tooltips, shortcuts, data_table, undo and
-gestures. It leaves out these parts:
+The claims are in rules/, scene/layout.stet and panels/notebook.stet. To follow a trial, start at rules/trial.stet,
+which asks fitting.stet whether the pipe passes, repair.stet for the repaired pipe, debrief.stet what to blame and
+remedy.stet what becomes of the pipe.
+
+A file's tests are beside it, and those that cross the whole page are at the top of site/src. The page tests share
+panels/steps.tests, and the rules' tests share rules/helpers.tests and rules/flawed.tests. Some code repeats the
+program's on purpose, to check it, and must never be merged with it: model.tests, apprentice.tests,
+`helpers.worked_answer`, `saving_cuts` in remedy.tests and every spec function.
+
+The page uses Stet's look, icons, tabs, dialog, toasts, tooltips, shortcuts, data_table, undo and gestures. It
+leaves out these parts:
 
 - zoomable, because a drag there slides a flat picture, and here it has to turn the scene.
 - panes, because the pictures have a fixed shape and the controls a fixed width.
 - data_table's grid, for the chart of walls, because that's one list of buttons and has no rows of fields.
 - list_keys, because it moves along one line, and the chart's arrows go both ways.
-- floating, for the tape's labels, because it keeps one box in the window, and these have to stay on the
-  picture and clear of each other.
+- floating, for the labels, because it keeps one box in the window, and these have to stay on the picture and
+  clear of each other.
 - menus, because the one list to pick from is plain text, which a `<select>` suits.

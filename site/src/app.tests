@@ -6,6 +6,20 @@ import ./rules/tape
 
 with test_tabs
 
+test "README.md's first wall passes just as it's shown" {
+  set_time_limit(120s)
+  tab = open_tab("/")
+  run_tape(tab, "switch box", "outlet box")
+  expect steps.readings(tab) == [`12" down, 36" across`]
+  tab.click("Go to the bench")
+  mark(tab, "7 3/8")
+  steps.pull(tab, 93)
+  cut(tab, "46")
+  expect steps.sum(tab) == `7 3/8" straight + 7 5/16" curve + 31 5/16" straight = 46"`
+  tab.click("Try it on the wall")
+  expect tab.is_visible("It passes.") and tab.is_visible("This wall has been passed unaided.")
+}
+
 test "each job has its own wall" {
   tab = open_tab("/")
   expect tab.texts(css("h2")) == ["Job 1: Stub-up"]
